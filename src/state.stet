@@ -1,0 +1,41 @@
+// The stored data, and the rules that every change to it has to pass.
+import server/saved_state { Tx }
+import server/store
+import ./access
+
+const name_characters = ascii_set("abcdefghijklmnopqrstuvwxyz0123456789-_")
+
+pub type Name = Text
+  where 1 <= it.size <= 64 and it.bytes.all(byte => name_characters.has(byte)),
+    "must be 1 to 64 lower-case letters, digits, hyphens or underscores"
+
+pub type NoticeDays = Int where 0 <= it <= 3_650
+
+pub data Customer { notice_days: NoticeDays }
+
+pub type State {
+  pub customers: store.Table<Text, Customer> = store.Table(),  // by name
+}
+
+pub State is store.Tables
+
+pub const database = saved_state.Database<State>.new()
+
+pub State is saved_state.Stored {
+  fn rules(before: State, after: State, edit tx: Tx) {
+    // A new table won't compile until it's listed here.
+    State { customers } = after
+    is_manager = tx.role >= access.manager_role
+
+    terms_by_manager = customers.all_changes(before.customers, (_, _, _) => is_manager)
+    tx.guard_rule("only a manager sets a customer's terms", terms_by_manager)
+
+    // Publishing writes a row for each customer, all in one change.
+    within_quota = customers.size() <= 10_000
+    tx.guard_rule(
+      "the quota of customers",
+      within_quota,
+      message: "There are 10,000 customers already.",
+    )
+  }
+}

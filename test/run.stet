@@ -1,0 +1,29 @@
+// Runs the built server, for what a simulation can't show: real sockets and files.
+import exec
+import settings
+import web
+
+const manager_token: Literal = "the-token-of-the-manager"
+
+// Starts the server, and waits until it says that it's ready.
+fn start() -> exec.Child {
+  program = settings.program("PROGRAM") else panic("PROGRAM isn't set")
+  options = exec.Start {
+    output: :pipe,
+    error: :inherit,
+    overrides: exec.any_environment(),
+    settings: [exec.EnvVar { name: "MANAGER_TOKENS", value: "mia:{manager_token}" }],
+  }
+
+  :started(server) = exec.start(program, options) else panic("the server didn't start")
+  if Exec.stream(server, :output)?.next() is none { panic("the server didn't start") }
+  server
+}
+
+fn main() {
+  url = settings.url("URL") else panic("URL isn't set")
+  server = start()
+  api = web.Client { site: web.site(url), auth: web.bearer_from_secret(copy manager_token, url) }
+  _ = api.post("/customers", :json(`{"name":"acme","notice_days":7}`))
+  if exec.stop(server, :term, 10s) is not :exited(0) { panic("the server didn't stop cleanly") }
+}
