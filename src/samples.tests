@@ -1,0 +1,21 @@
+// Small sheets whose prefixes often overlap, and a plain model of pricing that works on text.
+import ./sheets { Digits, Rate, Sheet }
+
+const prefixes: List<Digits> = [1, 4, 41, 44, 441, 447, 4471, 4479, 44790]
+
+// Each prefix, a number under it, and a number that no sample sheet can price.
+pub const numbers: List<Digits> = prefixes + prefixes.map(prefix => prefix * 1_000 + 555) + [9]
+
+type PrefixIndex = Int where 0 <= it < 9
+type Cents = Int where 0 <= it <= 3
+
+pub data SampleSheet { rows: List<(PrefixIndex, Cents)> }
+
+pub fn SampleSheet.sheet(self) -> Sheet {
+  Map.of(@rows, ((index, cents)) => (prefixes[index], Rate.units(cents * 10_000)))
+}
+
+pub fn model_price(sheet: Sheet, number: Digits) -> Rate? {
+  matches = sheet.keys().filter(prefix => "{number}".starts_with("{prefix}"))
+  sheet[try matches.max_by(prefix => "{prefix}".size)]
+}
