@@ -46,6 +46,14 @@ pub fn rate_for(sheet: Sheet, number: Digits) -> Rate? {
   sheet[try longest_match(sheet, number)]
 }
 
+pub fn prefixes_of_either(one: Sheet, other: Sheet) -> Set<Digits> {
+  claim every prefix: Digits { result.has(prefix) == (one.has(prefix) or other.has(prefix)) }
+
+  var prefixes = Set.of(one.keys())
+  prefixes.extend(other.keys())
+  prefixes
+}
+
 // A prefix is redundant if its numbers would cost the same under a shorter one.
 fn is_redundant(sheet: Sheet, prefix: Digits, rate: Rate) -> Bool {
   prefix >= 10 and rate_for(sheet, prefix / 10) == rate
