@@ -46,6 +46,15 @@ pub fn rate_for(sheet: Sheet, number: Digits) -> Rate? {
   sheet[try longest_match(sheet, number)]
 }
 
+// Having no rate counts as the highest price, since the number can't be called at all.
+pub fn costs_more(rate: Rate?, than: Rate?) -> Bool {
+  match (rate, than) {
+    (some(one), some(other)) => one > other
+    (none, some(_)) => true
+    (_, none) => false
+  }
+}
+
 pub fn prefixes_of_either(one: Sheet, other: Sheet) -> Set<Digits> {
   claim every prefix: Digits { result.has(prefix) == (one.has(prefix) or other.has(prefix)) }
 

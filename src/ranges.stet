@@ -1,0 +1,112 @@
+// Compares the prices that two sheets give to every number.
+//
+// The prefixes of the two sheets together divide the numbers into ranges. A prefix's range is the
+// numbers that start with it and with no longer prefix of either sheet. Each sheet charges one
+// price for a whole range, so it's enough to compare them at the prefixes.
+import json { Json }
+import ./sheets { costs_more, Digits, price, Rate, rate_for, Sheet }
+
+pub type Kind is Json = increase | decrease | withdrawn | new_destination
+pub type Cause is Json = repriced | prefix_added | prefix_removed
+
+pub data PriceChange { old_rate: Rate?, new_rate: Rate?, cause: Cause }
+
+// A withdrawn destination is a rise too, and waits for the notice period as an increase does.
+pub fn PriceChange.is_rise(self) -> Bool { costs_more(@new_rate, than: @old_rate) }
+
+pub fn PriceChange.kind(self) -> Kind {
+  match (@old_rate, @new_rate) {
+    (none, _) => :new_destination
+    (_, none) => :withdrawn
+    else => if @is_rise() { :increase } else { :decrease }
+  }
+}
+
+// Comparing the rows that both sheets list would miss this increase.
+pub fn PriceChange.is_hidden_increase(self) -> Bool {
+  @kind() is :increase and @cause is not :repriced
+}
+
+// The prefix of the range that a number is in.
+pub fn range_of(before: Sheet, after: Sheet, number: Digits) -> Digits? {
+  claim if result is some(prefix) {
+    (before.has(prefix) or after.has(prefix))
+      and sheets.starts_with(number, prefix)
+      and price(before, prefix) == price(before, number)
+      and price(after, prefix) == price(after, number)
+  } else {
+    price(before, number) is none and price(after, number) is none
+  }
+
+  if before.has(number) or after.has(number) { return number }
+  if number >= 10 { range_of(before, after, number / 10) } else { none }
+}
+
+fn cause_at(before: Sheet, after: Sheet, prefix: Digits) -> Cause {
+  if not before.has(prefix) {
+    :prefix_added
+  } else if not after.has(prefix) {
+    :prefix_removed
+  } else {
+    :repriced
+  }
+}
+
+// Returns each range whose price differs, by its prefix.
+pub fn compare(before: Sheet, after: Sheet) -> Map<Digits, PriceChange> {
+  claim every prefix: Digits {
+    result.has(prefix)
+      == ((before.has(prefix) or after.has(prefix))
+        and price(before, prefix) != price(after, prefix))
+  }
+
+  claim every prefix, change in result {
+    change.old_rate == price(before, prefix)
+      and change.new_rate == price(after, prefix)
+      and change.cause == cause_at(before, after, prefix)
+  }
+
+  var changes = Map<Digits, PriceChange>()
+  for prefix in sheets.prefixes_of_either(before, after) {
+    (old_rate, new_rate) = (rate_for(before, prefix), rate_for(after, prefix))
+    if old_rate != new_rate {
+      changes[prefix] = PriceChange { old_rate, new_rate, cause: cause_at(before, after, prefix) }
+    }
+  }
+
+  changes
+}
+
+pub proof fn every_change_is_reported(before: Sheet, after: Sheet, number: Digits) {
+  claim if range_of(before, after, number) is some(prefix)
+      and compare(before, after).get(prefix) is some(change) {
+    change.old_rate == price(before, number) and change.new_rate == price(after, number)
+  } else {
+    price(before, number) == price(after, number)
+  }
+}
+
+// If a number gets dearer, then either a row that both sheets list for it shows that very
+// increase, or it's flagged as hidden.
+pub proof fn every_increase_is_plain_or_flagged(before: Sheet, after: Sheet, number: Digits) {
+  claim if price(before, number) is some(old_rate)
+      and price(after, number) is some(new_rate)
+      and new_rate > old_rate {
+    range_of(before, after, number) is some(prefix)
+      and compare(before, after).get(prefix) is some(change)
+      and change.is_hidden_increase()
+        == not (before.get(prefix) == old_rate and after.get(prefix) == new_rate)
+  }
+}
+
+// For each range, returns the nearest longer prefixes, whose numbers aren't part of it.
+pub fn exceptions(before: Sheet, after: Sheet) -> Map<Digits, List<Digits>> {
+  var longer = Map<Digits, List<Digits>>()
+  for prefix in sheets.prefixes_of_either(before, after) {
+    if prefix >= 10 and range_of(before, after, prefix / 10) is some(shorter) {
+      longer.get_or_insert(shorter, []).push(prefix)
+    }
+  }
+
+  longer
+}
