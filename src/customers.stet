@@ -4,7 +4,8 @@ import json { Json }
 import server/http { Created, Reply, Request, Response }
 import server/verbs { Verbs }
 import ./access { Manager }
-import ./state { Customer, database, Name, NoticeDays }
+import ./staging { NoticeDays }
+import ./state { Customer, database, Name }
 
 pub fn add_routes(edit router: http.Router<Text>) { router.write("POST /customers", create) }
 

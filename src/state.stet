@@ -2,14 +2,13 @@
 import server/saved_state { Tx }
 import server/store
 import ./access
+import ./staging { NoticeDays }
 
 const name_characters = ascii_set("abcdefghijklmnopqrstuvwxyz0123456789-_")
 
 pub type Name = Text
   where 1 <= it.size <= 64 and it.bytes.all(byte => name_characters.has(byte)),
     "must be 1 to 64 lower-case letters, digits, hyphens or underscores"
-
-pub type NoticeDays = Int where 0 <= it <= 3_650
 
 pub data Customer { notice_days: NoticeDays }
 

@@ -1,0 +1,74 @@
+import ./samples { model_price, numbers, SampleSheet }
+
+// A sheet with one rate for every number under 44, or with no rates, on seven days' notice.
+fn offer(day: Day, rate: Rate?) -> Offer {
+  var sheet = Sheet()
+  if rate is some(listed) { sheet[44] = listed }
+  Offer { sheet: Frozen.of(sheet), notice: notice_for(7, day) }
+}
+
+fn rates(history: [Offer], days: [Day]) -> List<Text> {
+  days.map(
+    day => rate_on(history, 4420, day).map(rate => rate.text().without_trailing_zeros()) else "none"
+  )
+}
+
+test "the first sheet and a decrease apply at once" {
+  expect rates([offer(1, 20), offer(10, 15)], [0, 1, 9, 10, 99]) == ["none", "20", "20", "15", "15"]
+}
+
+test "an increase waits for seven whole days" {
+  expect rates([offer(0, 10), offer(10, 20)], [10, 17, 18]) == ["10", "10", "20"]
+}
+
+test "a withdrawal waits as an increase does" {
+  expect rates([offer(0, 10), offer(10, none)], [17, 18]) == ["10", "none"]
+}
+
+test "a second increase has its own notice period" {
+  history = [offer(0, 10), offer(10, 20), offer(13, 30)]
+  expect rates(history, [17, 18, 20, 21]) == ["10", "20", "20", "30"]
+}
+
+test "trimming a pending increase doesn't bring it forward" {
+  history = [offer(0, 10), offer(10, 20), offer(13, 15)]
+  expect rates(history, [13, 17, 18, 21]) == ["10", "10", "15", "15"]
+}
+
+test "an increase that's taken back in time never applies" {
+  history = [offer(0, 10), offer(10, 20), offer(13, 10)]
+  expect rates(history, [13, 18, 21]) == ["10", "10", "10"]
+}
+
+test "undoing a decrease on the same day is an increase" {
+  history = [offer(0, 10), offer(10, 5), offer(10, 10)]
+  expect rates(history, [9, 10, 17, 18]) == ["10", "5", "5", "10"]
+}
+
+type FewDays = Int where 0 <= it <= 3
+
+test "a customer pays the lowest price of any sheet that was current during their notice period" (
+  notice_days: FewDays,
+  steps: List<(FewDays, SampleSheet)>,
+) {
+  var history = List<Offer>(), today = 0
+  for (gap, sample) in steps.first_items(6) {
+    today += gap
+    history.push(Offer { sheet: Frozen.of(sample.sheet()), notice: notice_for(notice_days, today) })
+  }
+
+  for day in 0..today + 6 {
+    var current = List<Sheet>()
+    for at, published in history {
+      is_long_gone = history.get(at + 1) is some(next) and next.notice.issued_on < day - notice_days
+      if published.notice.issued_on <= day and not is_long_gone {
+        current.push(published.sheet.value)
+      }
+    }
+
+    for number in numbers {
+      expect rate_on(history, number, day)
+        == current.filter_map(sheet => model_price(sheet, number)).min()
+    }
+  }
+}
