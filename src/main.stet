@@ -7,10 +7,12 @@ import server/http
 import server/saved_state
 import ./access
 import ./customers
+import ./keys
 import ./state { database }
 
 fn add_routes(edit router: http.Router<Text>) {
   customers.add_routes(edit router)
+  keys.add_routes(edit router)
   router.health("/healthz", () => true)
 }
 
@@ -19,7 +21,7 @@ fn main() {
   host = settings.host("HOST") else "127.0.0.1"
   port = settings.port("PORT") else 8080
   managers = config.tokens_from_env("MANAGER_TOKENS")
-  http_config = http.Config { max_body: 65_536 }
+  http_config = http.Config { max_body: 65_536, staff_role: access.analyst_role }
 
   // Check the settings first, since opening the data may upgrade it, and that can't be undone.
   http_config.validate(host)

@@ -18,3 +18,18 @@ pub fn add_customer(name: Str, notice_days: Int) -> Reply {
   manager()
     .post("/customers", json.object().put("name", name).put("notice_days", notice_days).finish())
 }
+
+pub fn issue_key(role: Str, name: Str) -> Reply {
+  manager().post("/keys", json.object().put("role", role).put("name", name).finish())
+}
+
+pub fn holder_of(key: Reply) -> TestClient {
+  as_user(key.text_at("name")).with_header("authorization", "Bearer {key.text_at("key")}")
+}
+
+pub fn new_analyst(name: Str) -> TestClient { holder_of(issue_key("analyst", name)) }
+
+pub fn new_customer(name: Str, notice_days: Int) -> TestClient {
+  expect add_customer(name, notice_days).status() == 201
+  holder_of(issue_key("customer", name))
+}
