@@ -7,11 +7,13 @@ import server/http
 import server/saved_state
 import ./access
 import ./customers
+import ./drafts
 import ./keys
 import ./state { database }
 
 fn add_routes(edit router: http.Router<Text>) {
   customers.add_routes(edit router)
+  drafts.add_routes(edit router)
   keys.add_routes(edit router)
   router.health("/healthz", () => true)
 }

@@ -33,3 +33,9 @@ pub fn new_customer(name: Str, notice_days: Int) -> TestClient {
   expect add_customer(name, notice_days).status() == 201
   holder_of(issue_key("customer", name))
 }
+
+// Returns the new draft's path.
+pub fn new_draft(analyst: TestClient) -> Text {
+  id = analyst.post("/drafts", `{"title":"Spring rates"}`).text_at("id")
+  "/drafts/{id}"
+}

@@ -3,6 +3,7 @@ import error
 import server/saved_state { Tx }
 import server/store
 import ./access { KeyRole }
+import ./sheets { Sheet }
 import ./staging { NoticeDays }
 
 const name_characters = ascii_set("abcdefghijklmnopqrstuvwxyz0123456789-_")
@@ -22,7 +23,13 @@ pub KeyIndexes is store.Indexes<Text, ApiKey> {
   fn add_keys(edit self, _id: Text, key: ApiKey) { @hash.add_unique(key.hash) }
 }
 
+pub type Title = Text where 1 <= it.char_count() <= 200
+
+// `revision` goes up with every edit, so that a manager can say just which sheet they reviewed.
+pub data Draft { title: Title, author: Text, revision: Int, sheet: Frozen<Sheet> }
+
 pub type State {
+  pub drafts: store.Table<Text, Draft> = store.Table(),                             // by id
   pub keys: store.Table<Text, ApiKey, store.InMemory, KeyIndexes> = store.Table(),  // by id
   pub customers: store.Table<Text, Customer> = store.Table(),                       // by name
 }
@@ -40,7 +47,7 @@ pub State is saved_state.Stored {
 
   fn rules(before: State, after: State, edit tx: Tx) {
     // A new table won't compile until it's listed here.
-    State { keys, customers } = after
+    State { drafts, keys, customers } = after
     is_manager = tx.role >= access.manager_role
 
     keys_by_manager = keys.all_changes(before.keys, (_, _, _) => is_manager)
@@ -48,6 +55,23 @@ pub State is saved_state.Stored {
 
     terms_by_manager = customers.all_changes(before.customers, (_, _, _) => is_manager)
     tx.guard_rule("only a manager sets a customer's terms", terms_by_manager)
+
+    drafts_by_staff = drafts.all_changes(before.drafts, (_, _, _) => tx.role >= access.analyst_role)
+    tx.guard_rule("only staff change a draft", drafts_by_staff)
+
+    revision_moves = drafts.all_changes(before.drafts, (_, old_draft, new_draft) => {
+      match (old_draft, new_draft) {
+        (some(was), some(now)) => now.revision > was.revision
+        else => true
+      }
+    })
+
+    tx.guard_rule("an edit gives a draft a new revision", revision_moves)
+    tx.guard_rule(
+      "the quota of drafts",
+      drafts.size() <= 100,
+      message: "There are 100 drafts already.",
+    )
 
     // Publishing writes a row for each customer, all in one change.
     within_quota = customers.size() <= 10_000
