@@ -13,11 +13,11 @@ import ./wire { EditsBody, SheetBody }
 const max_prefixes = 250_000
 
 pub fn add_routes(edit router: http.Router<Text>) {
-  router.write("POST /drafts", create)
   router.read("GET /drafts", list)
   router.read("GET /drafts/:id", show)
   router.write("DELETE /drafts/:id", discard)
   router.with(wire.whole_sheets, group => {
+    group.write("POST /drafts", create)
     group.read("GET /drafts/:id/rates", show_rates)
     group.write("PUT /drafts/:id/rates", replace_rates)
     group.write("POST /drafts/:id/edits", apply_edits)
@@ -26,13 +26,22 @@ pub fn add_routes(edit router: http.Router<Text>) {
 }
 
 data NewDraft is Json { title: Title }
-data DraftView is Json { id: Text, title: Text, author: Text, revision: Int, prefixes: Int }
+
+data DraftView is Json {
+  id: Text,
+  title: Text,
+  author: Text,
+  base_version: Int,
+  revision: Int,
+  prefixes: Int,
+}
 
 fn view(id: Str, draft: Draft) -> DraftView {
   DraftView {
     id,
     title: draft.title,
     author: draft.author,
+    base_version: draft.base_version,
     revision: draft.revision,
     prefixes: draft.sheet.size,
   }
@@ -41,7 +50,15 @@ fn view(id: Str, draft: Draft) -> DraftView {
 fn create(analyst: Analyst, request: Request, new: NewDraft) -> Response {
   database.write(request, analyst, (state, tx) => {
     id = tx.new_id()
-    draft = Draft { title: new.title, author: tx.user_id, revision: 1, sheet: Frozen.of(Sheet()) }
+    base_version = state.latest_version()
+    draft = Draft {
+      title: new.title,
+      author: tx.user_id,
+      base_version,
+      revision: 1,
+      sheet: state.sheet(base_version),
+    }
+
     state.drafts.insert(id, draft)
     Created(view(id, draft)).respond()
   })

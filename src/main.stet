@@ -9,12 +9,14 @@ import ./access
 import ./customers
 import ./drafts
 import ./keys
+import ./publishing
 import ./state { database }
 
 fn add_routes(edit router: http.Router<Text>) {
   customers.add_routes(edit router)
   drafts.add_routes(edit router)
   keys.add_routes(edit router)
+  publishing.add_routes(edit router)
   router.health("/healthz", () => true)
 }
 

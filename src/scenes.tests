@@ -39,3 +39,19 @@ pub fn new_draft(analyst: TestClient) -> Text {
   id = analyst.post("/drafts", `{"title":"Spring rates"}`).text_at("id")
   "/drafts/{id}"
 }
+
+// Returns the JSON for an edit that sets one rate.
+pub fn set(prefix: Str, rate: Str) -> Text {
+  `{"set":[{"prefix":"` + prefix + `","rate":` + rate + "}]}"
+}
+
+pub fn edited_draft(analyst: TestClient, edits: Str) -> Text {
+  draft = new_draft(analyst)
+  expect analyst.post("{draft}/edits", edits).status() == 200
+  draft
+}
+
+pub fn publish(draft: Str) -> Reply {
+  revision = manager().get(draft).int_at("revision")
+  manager().post("{draft}/publish", json.object().put("revision", revision).finish())
+}

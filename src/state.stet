@@ -4,7 +4,7 @@ import server/saved_state { Tx }
 import server/store
 import ./access { KeyRole }
 import ./sheets { Sheet }
-import ./staging { NoticeDays }
+import ./staging { Day, NoticeDays }
 
 const name_characters = ascii_set("abcdefghijklmnopqrstuvwxyz0123456789-_")
 
@@ -25,18 +25,42 @@ pub KeyIndexes is store.Indexes<Text, ApiKey> {
 
 pub type Title = Text where 1 <= it.char_count() <= 200
 
+// A draft starts as a copy of the sheet at `base_version`.
 // `revision` goes up with every edit, so that a manager can say just which sheet they reviewed.
-pub data Draft { title: Title, author: Text, revision: Int, sheet: Frozen<Sheet> }
+pub data Draft {
+  title: Title,
+  author: Text,
+  base_version: Int,
+  revision: Int,
+  sheet: Frozen<Sheet>,
+}
+
+pub data Publication {
+  title: Title,
+  author: Text,
+  published_by: Text,
+  published_on: Day,
+  sheet: Frozen<Sheet>,
+}
 
 pub type State {
-  pub drafts: store.Table<Text, Draft> = store.Table(),                             // by id
+  pub publications: store.Table<Int, Publication> = store.Table(),  // by version, from 1
+  pub drafts: store.Table<Text, Draft> = store.Table(),  // by id
   pub keys: store.Table<Text, ApiKey, store.InMemory, KeyIndexes> = store.Table(),  // by id
-  pub customers: store.Table<Text, Customer> = store.Table(),                       // by name
+  pub customers: store.Table<Text, Customer> = store.Table(),  // by name
 }
 
 pub State is store.Tables
 
 pub const database = saved_state.Database<State>.new()
+
+pub fn State.latest_version(self) -> Int { @publications.size() }
+
+// Version 0 is the empty sheet, which comes before the first that's published.
+pub fn State.sheet(self, version: Int) -> Frozen<Sheet> {
+  if version == 0 { return Frozen.of(Sheet()) }
+  (@publications.get(version) else panic("a published sheet is never removed")).sheet
+}
 
 pub State is saved_state.Stored {
   // A key may have been revoked since its request began.
@@ -47,8 +71,14 @@ pub State is saved_state.Stored {
 
   fn rules(before: State, after: State, edit tx: Tx) {
     // A new table won't compile until it's listed here.
-    State { drafts, keys, customers } = after
+    State { publications, drafts, keys, customers } = after
     is_manager = tx.role >= access.manager_role
+
+    published_by_manager = publications.all_changes(before.publications, (_, _, _) => is_manager)
+    tx.guard_rule("only a manager publishes", published_by_manager)
+
+    sheets_are_fixed = publications.all_old_rows(before.publications, _ => false)
+    tx.guard_rule("a published sheet never changes", sheets_are_fixed)
 
     keys_by_manager = keys.all_changes(before.keys, (_, _, _) => is_manager)
     tx.guard_rule("only a manager issues or revokes a key", keys_by_manager)
