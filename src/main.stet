@@ -10,6 +10,7 @@ import ./customers
 import ./drafts
 import ./keys
 import ./publishing
+import ./review
 import ./state { database }
 
 fn add_routes(edit router: http.Router<Text>) {
@@ -17,6 +18,7 @@ fn add_routes(edit router: http.Router<Text>) {
   drafts.add_routes(edit router)
   keys.add_routes(edit router)
   publishing.add_routes(edit router)
+  review.add_routes(edit router)
   router.health("/healthz", () => true)
 }
 

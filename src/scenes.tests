@@ -6,6 +6,10 @@ import ./main
 
 const manager_token = "the-token-of-the-manager"
 
+// The edits for a first sheet, in which 447 is cheaper than the prefixes above and below it.
+pub const uk_rates =
+  `{"set":[{"prefix":"44","rate":0.02},{"prefix":"447","rate":0.01},{"prefix":"4479","rate":0.09}]}`
+
 pub fn with_server(scene: fn()) {
   scenarios.run(main.main, settings: ["MANAGER_TOKENS=mia:{manager_token}"], scene)
 }

@@ -1,8 +1,9 @@
-// How prefixes, sheets and edits are written in requests and replies.
+// How prefixes, sheets, edits and price changes are written in requests and replies.
 import error
 import json { Json }
 import server/http
 import ./edits { Edits }
+import ./ranges { Cause, Kind }
 import ./sheets { Digits, Rate, Sheet }
 
 // The limits for a route that reads, sends or compares whole sheets.
@@ -45,6 +46,18 @@ pub fn SheetBody.sheet(self) -> Sheet {
 
 pub data EditsBody is Json { set: List<Row> = [], remove: List<DigitsText> = [] }
 
+pub fn EditsBody.of(edits: Edits) -> EditsBody {
+  var body = EditsBody {}
+  for prefix in in_dialing_order(edits.keys()) {
+    match edits[prefix] {
+      some(rate) => body.set.push(Row { prefix: "{prefix}", rate })
+      none => body.remove.push("{prefix}")
+    }
+  }
+
+  body
+}
+
 pub fn EditsBody.edits(self) -> Edits {
   var found = Edits()
   for row in @set { put_once(edit found, digits(row.prefix), some(row.rate)) }
@@ -59,4 +72,34 @@ fn put_once<V>(edit rows: Map<Digits, V>, prefix: Digits, take value: V) {
   }
 
   rows[prefix] = value
+}
+
+// A change in the price of the numbers that start with `prefix` and with none of `except`.
+pub data ChangeView {
+  prefix: Text,
+  except: List<Text>,
+  old_rate: Rate?,
+  new_rate: Rate?,
+  kind: Kind,
+  cause: Cause,
+  hidden: Bool,
+}
+
+pub ChangeView is Json { writes_null = true }
+
+pub fn describe_changes(before: Sheet, after: Sheet) -> List<ChangeView> {
+  changes = ranges.compare(before, after)
+  exceptions = ranges.exceptions(before, after)
+  in_dialing_order(changes.keys()).map(prefix => {
+    change = changes[prefix]
+    ChangeView {
+      prefix: "{prefix}",
+      except: in_dialing_order(exceptions.get(prefix) else []).map(longer => "{longer}"),
+      old_rate: change.old_rate,
+      new_rate: change.new_rate,
+      kind: change.kind(),
+      cause: change.cause,
+      hidden: change.is_hidden_increase(),
+    }
+  })
 }

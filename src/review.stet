@@ -1,0 +1,55 @@
+// The route that shows staff what publishing a draft would do to prices.
+import error
+import json { Json }
+import server/http { Request }
+import server/verbs { Verbs }
+import ./access { Analyst }
+import ./edits
+import ./ranges
+import ./sheets
+import ./state { database }
+import ./wire { ChangeView, EditsBody }
+
+pub fn add_routes(edit router: http.Router<Text>) {
+  router.with(wire.whole_sheets, group => group.read("GET /drafts/:id/review", review))
+}
+
+// These count ranges, apart from the last. The hidden increases are among the increases.
+data Summary is Json {
+  increases: Int,
+  hidden_increases: Int,
+  decreases: Int,
+  withdrawn: Int,
+  new_destinations: Int,
+  redundant_prefixes: Int,
+}
+
+data Review is Json {
+  base_version: Int,
+  revision: Int,
+  summary: Summary,
+  edits: EditsBody,
+  changes: List<ChangeView>,
+}
+
+fn review(_: Analyst, request: Request, id: Str) -> Review {
+  database.read(request, state => {
+    draft = error.found(state.drafts.get(id))
+    base = state.sheet(draft.base_version)
+    changes = wire.describe_changes(base, draft.sheet)
+    Review {
+      base_version: draft.base_version,
+      revision: draft.revision,
+      summary: Summary {
+        increases: changes.count(change => change.kind is :increase),
+        hidden_increases: changes.count(change => change.hidden),
+        decreases: changes.count(change => change.kind is :decrease),
+        withdrawn: changes.count(change => change.kind is :withdrawn),
+        new_destinations: changes.count(change => change.kind is :new_destination),
+        redundant_prefixes: draft.sheet.size - sheets.without_redundant(draft.sheet).size,
+      },
+      edits: EditsBody.of(edits.between(base, draft.sheet)),
+      changes,
+    }
+  })
+}
