@@ -22,10 +22,12 @@ fn view(name: Str, customer: Customer) -> CustomerView {
 }
 
 fn create(manager: Manager, request: Request, new: NewCustomer) -> Response {
-  database.write(request, manager.caller, (state, _) => {
+  database.write(request, manager.caller, (state, tx) => {
     if state.customers.has(new.name) { fail error.conflict("that name is taken", code: "taken") }
     customer = Customer { notice_days: new.notice_days }
     state.customers.insert(new.name, customer)
+    today = state.date_change(tx)
+    if state.latest_version() > 0 { state.notify(new.name, customer, today) }
     Created(view(new.name, customer)).respond()
   })
 }

@@ -9,6 +9,7 @@ import ./access
 import ./customers
 import ./drafts
 import ./keys
+import ./lookup
 import ./publishing
 import ./review
 import ./state { database }
@@ -17,6 +18,7 @@ fn add_routes(edit router: http.Router<Text>) {
   customers.add_routes(edit router)
   drafts.add_routes(edit router)
   keys.add_routes(edit router)
+  lookup.add_routes(edit router)
   publishing.add_routes(edit router)
   review.add_routes(edit router)
   router.health("/healthz", () => true)

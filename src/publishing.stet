@@ -61,16 +61,18 @@ fn publish_draft(manager: Manager, request: Request, id: Str, approval: Approval
       fail error.conflict("the draft has no edits", code: "no_edits")
     }
 
+    today = state.date_change(tx)
     version = state.latest_version() + 1
     publication = Publication {
       title: draft.title,
       author: draft.author,
       published_by: tx.user_id,
-      published_on: time.date(tx.now).day_number(),
+      published_on: today,
       sheet: draft.sheet,
     }
 
     state.publications.insert(version, publication)
+    for (name, customer) in state.customers.all().to_list() { state.notify(name, customer, today) }
     state.drafts.remove(id)
     Created(view(version, publication)).respond()
   })

@@ -59,3 +59,12 @@ pub fn publish(draft: Str) -> Reply {
   revision = manager().get(draft).int_at("revision")
   manager().post("{draft}/publish", json.object().put("revision", revision).finish())
 }
+
+pub fn publish_edits(edits: Str) {
+  expect publish(edited_draft(manager(), edits)).status() == 201
+}
+
+// Returns the customer's rate as JSON, which is null if there's none.
+pub fn rate(customer: TestClient, number: Str, date: Str) -> Text {
+  customer.get("/customers/{customer.name}/rate?number={number}&date={date}").json_at("rate")
+}

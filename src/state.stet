@@ -1,10 +1,11 @@
 // The stored data, and the rules that every change to it has to pass.
 import error
+import time
 import server/saved_state { Tx }
 import server/store
 import ./access { KeyRole }
 import ./sheets { Sheet }
-import ./staging { Day, NoticeDays }
+import ./staging { Day, Notice, NoticeDays, Offer }
 
 const name_characters = ascii_set("abcdefghijklmnopqrstuvwxyz0123456789-_")
 
@@ -48,6 +49,8 @@ pub type State {
   pub drafts: store.Table<Text, Draft> = store.Table(),  // by id
   pub keys: store.Table<Text, ApiKey, store.InMemory, KeyIndexes> = store.Table(),  // by id
   pub customers: store.Table<Text, Customer> = store.Table(),  // by name
+  pub notices: store.Table<(Text, Int), Notice> = store.Table(),  // by customer and version
+  latest_day: Day = 0,  // the last that `date_change` returned
 }
 
 pub State is store.Tables
@@ -62,6 +65,33 @@ pub fn State.sheet(self, version: Int) -> Frozen<Sheet> {
   (@publications.get(version) else panic("a published sheet is never removed")).sheet
 }
 
+// Returns today, for a change that stores a date. If the clock has been set back, that date would
+// rewrite past prices and cut a notice period short, so this fails.
+pub fn State.date_change(edit self, tx: Tx) -> Day {
+  today = time.date(tx.now).day_number()
+  if today < @latest_day {
+    fail error.conflict(
+      "the server's date is earlier than that of a saved change",
+      code: "clock_behind",
+    )
+  }
+
+  @latest_day = today
+  today
+}
+
+// Gives a customer notice of the latest sheet.
+pub fn State.notify(edit self, name: Str, customer: Customer, today: Day) {
+  @notices.insert((name, @latest_version()), staging.notice_for(customer.notice_days, today))
+}
+
+pub fn State.history(self, customer: Str) -> List<Offer> {
+  @notices.all()
+    .under(customer)
+    .to_list()
+    .map((((_, version), notice)) => Offer { sheet: @sheet(version), notice })
+}
+
 pub State is saved_state.Stored {
   // A key may have been revoked since its request began.
   fn check_caller(self, user: saved_state.AppUser, _now: Moment) {
@@ -71,7 +101,7 @@ pub State is saved_state.Stored {
 
   fn rules(before: State, after: State, edit tx: Tx) {
     // A new table won't compile until it's listed here.
-    State { publications, drafts, keys, customers } = after
+    State { publications, drafts, keys, customers, notices, latest_day: _ } = after
     is_manager = tx.role >= access.manager_role
 
     published_by_manager = publications.all_changes(before.publications, (_, _, _) => is_manager)
@@ -102,6 +132,39 @@ pub State is saved_state.Stored {
       drafts.size() <= 100,
       message: "There are 100 drafts already.",
     )
+
+    notices_are_fixed = notices.all_old_rows(before.notices, _ => false)
+    tx.guard_rule("a notice never changes", notices_are_fixed)
+
+    today = time.date(tx.now).day_number()
+    full_notice = notices.all_changes(before.notices, ((name, _), _, new_notice) => {
+      new_notice is some(notice)
+        and customers.get(name) is some(customer)
+        and notice.issued_on == today
+        and notice.increases_on - today > customer.notice_days
+    })
+
+    tx.guard_rule("a notice gives the customer's whole notice period", full_notice)
+
+    // `staging.every_rise_was_announced` needs this.
+    in_order = notices.all_changes(before.notices, ((name, version), _, new_notice) => {
+      match (notices.get((name, version - 1)), new_notice) {
+        (some(earlier), some(notice)) => earlier.increases_on <= notice.increases_on
+        else => true
+      }
+    })
+
+    tx.guard_rule("a customer's notice periods end in order", in_order)
+
+    latest = after.latest_version()
+    all_are_told = if latest == before.latest_version() {
+      latest == 0
+        or customers.all_changes(before.customers, (name, _, _) => notices.has((name, latest)))
+    } else {
+      customers.all().keys().all(name => notices.has((name, latest)))
+    }
+
+    tx.guard_rule("every customer has notice of the latest sheet", all_are_told)
 
     // Publishing writes a row for each customer, all in one change.
     within_quota = customers.size() <= 10_000

@@ -1,0 +1,62 @@
+import server/scenarios { day, move_clock, TestClient }
+import ./scenes {
+  edited_draft, manager, new_customer, publish, publish_edits, rate, set, uk_rates, with_server,
+}
+
+with scenarios
+
+test "a hidden increase waits for each customer's own notice period, and a decrease doesn't" {
+  with_server(() => {
+    (acme, zenith) = (new_customer("acme", 7), new_customer("zenith", 30))
+    publish_edits(uk_rates)
+    move_clock(day * 9)
+    publish_edits(`{"set":[{"prefix":"4479","rate":0.05}],"remove":["447"]}`)
+
+    expect rate(acme, "447700900123", "2027-03-17") == "0.010000"
+    expect rate(acme, "447700900123", "2027-03-18") == "0.020000"
+    expect rate(zenith, "447700900123", "2027-04-09") == "0.010000"
+    expect rate(zenith, "447700900123", "2027-04-10") == "0.020000"
+
+    expect rate(zenith, "447912345678", "2027-03-09") == "0.090000"
+    expect zenith.get("/customers/zenith/rate?number=447912345678").body
+      == `{"number":"447912345678","date":"2027-03-10","rate":0.050000}`
+  })
+}
+
+test "a new customer starts on the latest sheet, and has no rates before that day" {
+  with_server(() => {
+    publish_edits(set("44", "1"))
+    publish_edits(set("44", "2"))
+    move_clock(day)
+    acme = new_customer("acme", 7)
+    expect rate(acme, "4420", "2027-03-01") == "null"
+    expect rate(acme, "4420", "2027-03-02") == "2.000000"
+  })
+}
+
+test "a lookup takes any real date, and refuses anything else" {
+  with_server(() => {
+    acme = new_customer("acme", 0)
+    publish_edits(set("44", "1"))
+    expect rate(acme, "449999999999999", "9999-12-31") == "1.000000"
+    expect rate(acme, "4420", "0001-01-01") == "null" and rate(acme, "3312", "2027-03-01") == "null"
+
+    for query in ["", "number=044", "number=44x", "number=44&date=2027-02-30", "number=44&date="] {
+      expect acme.get("/customers/acme/rate?{query}").status() == 400
+    }
+
+    expect manager().get("/customers/nobody/rate?number=44").status() == 404
+  })
+}
+
+test "a clock that's set back can't cut a notice period short" {
+  with_server(() => {
+    _ = new_customer("acme", 7)
+    publish_edits(set("44", "1"))
+    draft = edited_draft(manager(), set("44", "2"))
+    move_clock(day * -3)
+    expect publish(draft).text_at("error") == "clock_behind"
+    move_clock(day * 3)
+    expect publish(draft).status() == 201
+  })
+}
