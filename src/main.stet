@@ -10,6 +10,7 @@ import ./customers
 import ./drafts
 import ./keys
 import ./lookup
+import ./notices
 import ./publishing
 import ./review
 import ./state { database }
@@ -19,6 +20,7 @@ fn add_routes(edit router: http.Router<Text>) {
   drafts.add_routes(edit router)
   keys.add_routes(edit router)
   lookup.add_routes(edit router)
+  notices.add_routes(edit router)
   publishing.add_routes(edit router)
   review.add_routes(edit router)
   router.health("/healthz", () => true)

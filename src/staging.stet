@@ -18,6 +18,11 @@ pub fn notice_for(notice_days: NoticeDays, today: Day) -> Notice {
   Notice { issued_on: today, increases_on: today + notice_days + 1 }
 }
 
+// The date that a notice gives for one change of price.
+pub fn Notice.effective_on(self, old_rate: Rate?, new_rate: Rate?) -> Day {
+  if costs_more(new_rate, than: old_rate) { @increases_on } else { @issued_on }
+}
+
 // A sheet, as one customer was told of it. Their history lists these, oldest first.
 pub data Offer { sheet: Frozen<Sheet>, notice: Notice }
 
