@@ -29,6 +29,7 @@ pub fn PriceChange.is_hidden_increase(self) -> Bool {
 
 // The prefix of the range that a number is in.
 pub fn range_of(before: Sheet, after: Sheet, number: Digits) -> Digits? {
+  claim terminates
   claim if result is some(prefix) {
     (before.has(prefix) or after.has(prefix))
       and sheets.starts_with(number, prefix)
@@ -39,6 +40,8 @@ pub fn range_of(before: Sheet, after: Sheet, number: Digits) -> Digits? {
   }
 
   if before.has(number) or after.has(number) { return number }
+
+  // allow(deep-input): each call drops one of at most 15 digits
   if number >= 10 { range_of(before, after, number / 10) } else { none }
 }
 

@@ -29,6 +29,7 @@ pub spec fn price(sheet: Sheet, number: Digits) -> Rate? {
 }
 
 pub fn longest_match(sheet: Sheet, number: Digits) -> Digits? {
+  claim terminates
   claim if result is some(prefix) { sheet.has(prefix) and starts_with(number, prefix) }
   claim every listed, _ in sheet {
     if starts_with(number, listed) { result is some(prefix) and listed <= prefix }
@@ -37,6 +38,8 @@ pub fn longest_match(sheet: Sheet, number: Digits) -> Digits? {
   claim price(sheet, number) == if result is some(prefix) { sheet.get(prefix) } else { none }
 
   if sheet.has(number) { return number }
+
+  // allow(deep-input): each call drops one of at most 15 digits
   if number >= 10 { longest_match(sheet, number / 10) } else { none }
 }
 
