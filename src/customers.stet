@@ -1,45 +1,66 @@
 // The routes for customers and their notice periods.
 import error
 import json { Json }
+import time { Date }
 import server/http { Created, Reply, Request, Response }
 import server/verbs { Verbs }
 import ./access { Analyst, Manager, Reader }
 import ./paging { Page, Wanted }
-import ./staging { NoticeDays }
-import ./state { Customer, database, Name }
+import ./staging { Day, NoticeDays, Terms }
+import ./state { database, Name }
 
 pub fn add_routes(edit router: http.Router<Text>) {
   router.write("POST /customers", create)
   router.read("GET /customers", list)
   router.read("GET /customers/:customer", show)
+  router.write("PATCH /customers/:customer", change_terms)
 }
 
 data NewCustomer is Json { name: Name, notice_days: NoticeDays }
-data CustomerView is Json { name: Text, notice_days: Int }
+data NewTerms is Json { notice_days: NoticeDays }
 
-fn view(name: Str, customer: Customer) -> CustomerView {
-  CustomerView { name, notice_days: customer.notice_days }
+// `earliest_increase_on` is when a sheet that's published today could raise their prices.
+data CustomerView is Json { name: Text, notice_days: Int, earliest_increase_on: Date }
+
+fn view(name: Str, terms: Terms, today: Day) -> CustomerView {
+  CustomerView {
+    name,
+    notice_days: terms.notice_days,
+    earliest_increase_on: Date.from_day_number(terms.notice(today).increases_on),
+  }
 }
 
 fn create(manager: Manager, request: Request, new: NewCustomer) -> Response {
   database.write(request, manager.caller, (state, tx) => {
     if state.customers.has(new.name) { fail error.conflict("that name is taken", code: "taken") }
-    customer = Customer { notice_days: new.notice_days }
-    state.customers.insert(new.name, customer)
     today = state.date_change(tx)
-    if state.latest_version() > 0 { state.notify(new.name, customer, today) }
-    Created(view(new.name, customer)).respond()
+    terms = Terms { notice_days: new.notice_days }
+    state.customers.insert(new.name, terms)
+    if state.latest_version() > 0 { state.notify(new.name, terms, today) }
+    Created(view(new.name, terms, today)).respond()
   })
 }
 
 fn list(_: Analyst, request: Request, wanted: Wanted) -> Page<CustomerView> {
+  today = staging.day_of(Clock.now())
   database.read(request, state => {
     page = state.customers.all()
-      .page(wanted.from, wanted.limit, (name, customer) => view(name, customer))
+      .page(wanted.from, wanted.limit, (name, terms) => view(name, terms, today))
     Page { items: page.items, next: page.next }
   })
 }
 
 fn show(reader: Reader) -> CustomerView {
-  view(reader.customer, error.found(database.state().customers.get(reader.customer)))
+  terms = error.found(database.state().customers.get(reader.customer))
+  view(reader.customer, terms, staging.day_of(Clock.now()))
+}
+
+fn change_terms(manager: Manager, request: Request, customer: Str, new: NewTerms) -> Response {
+  database.write(request, manager.caller, (state, tx) => {
+    old_terms = error.found(state.customers.get(customer))
+    today = state.date_change(tx)
+    terms = old_terms.with_notice_days(new.notice_days, today)
+    state.customers.put(customer, terms)
+    http.json_of(200, view(customer, terms, today))
+  })
 }

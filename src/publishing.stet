@@ -72,7 +72,7 @@ fn publish_draft(manager: Manager, request: Request, id: Str, approval: Approval
     }
 
     state.publications.insert(version, publication)
-    for (name, customer) in state.customers.all().to_list() { state.notify(name, customer, today) }
+    for (name, terms) in state.customers.all().to_list() { state.notify(name, terms, today) }
     state.drafts.remove(id)
     Created(view(version, publication)).respond()
   })

@@ -6,20 +6,35 @@ import ./sheets { costs_more, Digits, price, Rate, rate_for, Sheet }
 // A date in UTC, as a number of days.
 pub type Day = time.DayNumber
 
+pub fn day_of(moment: Moment) -> Day { time.date(moment).day_number() }
+
 pub type NoticeDays = Int where 0 <= it <= 3_650
 
 // When a customer was told of a sheet, and the first day on which it may raise their prices.
-pub data Notice { issued_on: Day, increases_on: Day } where issued_on < increases_on
+pub data Notice { issued_on: Day, increases_on: Int } where issued_on < increases_on
+
+// What a customer has been promised. The day `no_increase_before` carries an earlier notice period
+// over a change of terms.
+pub data Terms { notice_days: NoticeDays, no_increase_before: Int = 0 }
 
 // The day of issue is partly over, so it doesn't count toward the notice period.
-pub fn notice_for(notice_days: NoticeDays, today: Day) -> Notice {
-  claim result.issued_on == today and result.increases_on == today + notice_days + 1
+pub fn Terms.notice(self, today: Day) -> Notice {
+  claim result.issued_on == today
+  claim result.increases_on == max(today + @notice_days + 1, @no_increase_before)
 
-  Notice { issued_on: today, increases_on: today + notice_days + 1 }
+  Notice { issued_on: today, increases_on: max(today + @notice_days + 1, @no_increase_before) }
+}
+
+// A shorter period would be a way to raise prices early, so it has to wait out the present one.
+pub fn Terms.with_notice_days(self, notice_days: NoticeDays, today: Day) -> Terms {
+  claim result.notice_days == notice_days
+  claim result.notice(today).increases_on >= @notice(today).increases_on
+
+  Terms { notice_days, no_increase_before: @notice(today).increases_on }
 }
 
 // The date that a notice gives for one change of price.
-pub fn Notice.effective_on(self, old_rate: Rate?, new_rate: Rate?) -> Day {
+pub fn Notice.effective_on(self, old_rate: Rate?, new_rate: Rate?) -> Int {
   if costs_more(new_rate, than: old_rate) { @increases_on } else { @issued_on }
 }
 
@@ -57,6 +72,21 @@ pub fn rate_on(history: [Offer], number: Digits, day: Day) -> Rate? {
   }
 
   lowest
+}
+
+pub proof fn publishing_raises_nothing_early(
+  history: [Offer],
+  terms: Terms,
+  sheet: Frozen<Sheet>,
+  today: Day,
+  number: Digits,
+  day: Day,
+) {
+  require day <= today + terms.notice_days
+  claim not costs_more(
+    billed(history + [Offer { sheet, notice: terms.notice(today) }], number, day),
+    than: billed(history, number, day),
+  )
 }
 
 // However many sheets follow the first `known`, and whatever is in them, they raise no price

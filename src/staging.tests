@@ -4,7 +4,7 @@ import ./samples { model_price, numbers, SampleSheet }
 fn offer(day: Day, rate: Rate?) -> Offer {
   var sheet = Sheet()
   if rate is some(listed) { sheet[44] = listed }
-  Offer { sheet: Frozen.of(sheet), notice: notice_for(7, day) }
+  Offer { sheet: Frozen.of(sheet), notice: Terms { notice_days: 7 }.notice(day) }
 }
 
 fn rates(history: [Offer], days: [Day]) -> List<Text> {
@@ -45,6 +45,15 @@ test "undoing a decrease on the same day is an increase" {
   expect rates(history, [9, 10, 17, 18]) == ["10", "5", "5", "10"]
 }
 
+test "a longer notice period applies at once, and a shorter one waits out the old" {
+  month = Terms { notice_days: 30 }
+  expect month.with_notice_days(60, 100).notice(100).increases_on == 161
+
+  shortened = month.with_notice_days(7, 100)
+  expect [100, 123, 124].map(day => shortened.notice(day).increases_on) == [131, 131, 132]
+  expect shortened.with_notice_days(0, 101).notice(101).increases_on == 131
+}
+
 type FewDays = Int where 0 <= it <= 3
 
 test "a customer pays the lowest price of any sheet that was current during their notice period" (
@@ -54,7 +63,10 @@ test "a customer pays the lowest price of any sheet that was current during thei
   var history = List<Offer>(), today = 0
   for (gap, sample) in steps.first_items(6) {
     today += gap
-    history.push(Offer { sheet: Frozen.of(sample.sheet()), notice: notice_for(notice_days, today) })
+    history.push(Offer {
+      sheet: Frozen.of(sample.sheet()),
+      notice: Terms { notice_days }.notice(today),
+    })
   }
 
   for day in 0..today + 6 {

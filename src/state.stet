@@ -1,19 +1,16 @@
 // The stored data, and the rules that every change to it has to pass.
 import error
-import time
 import server/saved_state { Tx }
 import server/store
 import ./access { KeyRole }
 import ./sheets { Sheet }
-import ./staging { Day, Notice, NoticeDays, Offer }
+import ./staging { Day, Notice, Offer, Terms }
 
 const name_characters = ascii_set("abcdefghijklmnopqrstuvwxyz0123456789-_")
 
 pub type Name = Text
   where 1 <= it.size <= 64 and it.bytes.all(byte => name_characters.has(byte)),
     "must be 1 to 64 lower-case letters, digits, hyphens or underscores"
-
-pub data Customer { notice_days: NoticeDays }
 
 // Only the hash of a key's token is stored.
 pub data ApiKey { hash: Text, role: KeyRole, name: Name }
@@ -48,7 +45,7 @@ pub type State {
   pub publications: store.Table<Int, Publication> = store.Table(),  // by version, from 1
   pub drafts: store.Table<Text, Draft> = store.Table(),  // by id
   pub keys: store.Table<Text, ApiKey, store.InMemory, KeyIndexes> = store.Table(),  // by id
-  pub customers: store.Table<Text, Customer> = store.Table(),  // by name
+  pub customers: store.Table<Text, Terms> = store.Table(),  // by name
   pub notices: store.Table<(Text, Int), Notice> = store.Table(),  // by customer and version
   latest_day: Day = 0,  // the last that `date_change` returned
 }
@@ -68,7 +65,7 @@ pub fn State.sheet(self, version: Int) -> Frozen<Sheet> {
 // Returns today, for a change that stores a date. If the clock has been set back, that date would
 // rewrite past prices and cut a notice period short, so this fails.
 pub fn State.date_change(edit self, tx: Tx) -> Day {
-  today = time.date(tx.now).day_number()
+  today = staging.day_of(tx.now)
   if today < @latest_day {
     fail error.conflict(
       "the server's date is earlier than that of a saved change",
@@ -81,8 +78,8 @@ pub fn State.date_change(edit self, tx: Tx) -> Day {
 }
 
 // Gives a customer notice of the latest sheet.
-pub fn State.notify(edit self, name: Str, customer: Customer, today: Day) {
-  @notices.insert((name, @latest_version()), staging.notice_for(customer.notice_days, today))
+pub fn State.notify(edit self, name: Str, terms: Terms, today: Day) {
+  @notices.insert((name, @latest_version()), terms.notice(today))
 }
 
 pub fn State.history(self, customer: Str) -> List<Offer> {
@@ -136,15 +133,24 @@ pub State is saved_state.Stored {
     notices_are_fixed = notices.all_old_rows(before.notices, _ => false)
     tx.guard_rule("a notice never changes", notices_are_fixed)
 
-    today = time.date(tx.now).day_number()
+    today = staging.day_of(tx.now)
     full_notice = notices.all_changes(before.notices, ((name, _), _, new_notice) => {
       new_notice is some(notice)
-        and customers.get(name) is some(customer)
+        and customers.get(name) is some(terms)
         and notice.issued_on == today
-        and notice.increases_on - today > customer.notice_days
+        and notice.increases_on - today > terms.notice_days
     })
 
     tx.guard_rule("a notice gives the customer's whole notice period", full_notice)
+
+    keeps_promise = customers.all_changes(before.customers, (_, old_terms, new_terms) => {
+      match (old_terms, new_terms) {
+        (some(was), some(now)) => now.notice(today).increases_on >= was.notice(today).increases_on
+        else => true
+      }
+    })
+
+    tx.guard_rule("new terms never bring an increase forward", keeps_promise)
 
     // `staging.every_rise_was_announced` needs this.
     in_order = notices.all_changes(before.notices, ((name, version), _, new_notice) => {
