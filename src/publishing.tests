@@ -1,6 +1,8 @@
 import tasks
 import server/scenarios
-import ./scenes { edited_draft, manager, new_analyst, new_draft, publish, set, with_server }
+import ./scenes {
+  edited_draft, manager, new_analyst, new_customer, new_draft, publish, set, with_server,
+}
 
 with scenarios
 
@@ -9,7 +11,9 @@ test "a manager publishes a draft, and the next draft starts from that sheet" {
     ann = new_analyst("ann")
     draft = edited_draft(ann, set("44", "0.01"))
     rates = ann.get("{draft}/rates").body
-    expect ann.post("{draft}/publish", `{"revision":2}`).status() == 403
+    for other in [ann, new_customer("acme", 7)] {
+      expect other.post("{draft}/publish", `{"revision":2}`).status() == 403
+    }
 
     published = publish(draft)
     expect published.int_at("version") == 1 and published.text_at("published_on") == "2027-03-01"

@@ -19,3 +19,23 @@ pub fn model_price(sheet: Sheet, number: Digits) -> Rate? {
   matches = sheet.keys().filter(prefix => "{number}".starts_with("{prefix}"))
   sheet[try matches.max_by(prefix => "{prefix}".size)]
 }
+
+// The lowest price of any sheet that was the latest on `day`, or in the `notice_days` before it.
+// `published` has each sheet with its day, oldest first.
+pub fn model_rate_on(
+  published: [(Int, Sheet)],
+  notice_days: Int,
+  number: Digits,
+  day: Int,
+) -> Rate? {
+  var prices = List<Rate>()
+  for at, (from, sheet) in published {
+    is_long_gone =
+      published.get(at + 1) is some((replaced_on, _)) and replaced_on < day - notice_days
+    if from <= day and not is_long_gone and model_price(sheet, number) is some(rate) {
+      prices.push(rate)
+    }
+  }
+
+  prices.min()
+}

@@ -1,4 +1,4 @@
-import ./samples { model_price, numbers, SampleSheet }
+import ./samples { model_rate_on, numbers, SampleSheet }
 
 // A sheet with one rate for every number under 44, or with no rates, on seven days' notice.
 fn offer(day: Day, rate: Rate?) -> Offer {
@@ -69,18 +69,10 @@ test "a customer pays the lowest price of any sheet that was current during thei
     })
   }
 
+  published = history.map(each_offer => (Int(each_offer.notice.issued_on), each_offer.sheet.value))
   for day in 0..today + 6 {
-    var current = List<Sheet>()
-    for at, published in history {
-      is_long_gone = history.get(at + 1) is some(next) and next.notice.issued_on < day - notice_days
-      if published.notice.issued_on <= day and not is_long_gone {
-        current.push(published.sheet.value)
-      }
-    }
-
     for number in numbers {
-      expect rate_on(history, number, day)
-        == current.filter_map(sheet => model_price(sheet, number)).min()
+      expect rate_on(history, number, day) == model_rate_on(published, notice_days, number, day)
     }
   }
 }

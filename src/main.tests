@@ -1,0 +1,149 @@
+// Tests of the server as a whole. Each feature's own are beside its module.
+import json { Json }
+import sim
+import tasks
+import server/access_test { Customer }
+import server/request_search
+import server/scenarios { day, move_clock, power_loss, start }
+import ./samples { model_price, numbers, SampleSheet }
+import ./scenes {
+  add_customer, edited_draft, holder_of, issue_key, manager, new_analyst, new_customer, new_draft,
+  publish, publish_edits, rate, set, with_server,
+}
+import ./sheets { Rate, Sheet }
+import ./wire { EditsBody, SheetBody }
+
+with scenarios
+
+// All customers share the published sheets, so this isn't part of any one's set-up.
+fn with_a_sheet(scene: fn()) {
+  with_server(() => {
+    publish_edits(set("44", "1"))
+    scene()
+  })
+}
+
+fn set_up_customer(name: Str) -> Customer {
+  (owner, spare_key) = (new_customer(name, 7), issue_key("customer", name))
+  analyst = new_analyst("{name}-analyst")
+  draft = new_draft(analyst)
+  _ = analyst.put("{draft}/rates", `{"rates":[{"prefix":"33","rate":1},{"prefix":"44","rate":2}]}`)
+  _ = analyst.post("{draft}/edits", `{"remove":["33","44"]}`)
+  _ = owner.get("/customers/{name}/rate?number=4420")
+  Customer {
+    people: [owner],
+    staff: [manager(), analyst],
+    staff_only: [
+      "GET POST /customers",
+      "PATCH /customers/:customer",
+      "/drafts/*",
+      "/keys/*",
+      "/sheets/*",
+    ],
+    refused: [(analyst, "/keys/*"), (analyst, "POST PATCH /customers/*")],
+    leavers: [
+      (
+        holder_of(spare_key),
+        manager().new_request("DELETE", "/keys/{spare_key.text_at("id")}", ""),
+      ),
+    ],
+  }
+}
+
+test "each route keeps customers apart, and is only for its role" {
+  set_time_limit(5m)
+
+  // Publishing changes every customer's data, so publishing.tests says who may do it.
+  access_test.run(with_a_sheet, set_up_customer, [:untested("POST /drafts/:id/publish")])
+}
+
+test "no sequence of requests breaks a rule" (seed: request_search.Seed) {
+  request_search.run(with_a_sheet, seed, name => {
+    customer = set_up_customer(name)
+    _ = publish(edited_draft(manager(), set("447", "{name.size}")))
+    customer
+  })
+}
+
+test "whatever fails, a sheet is published with all of its notices or not at all" {
+  with_server(() => {
+    clients = [new_customer("acme", 7), new_customer("zenith", 30)]
+    draft = edited_draft(manager(), set("44", "1"))
+    retried = manager().with_header("idempotency-key", "once")
+    reply = simulate(() => retried.post("{draft}/publish", `{"revision":2}`))
+
+    published = manager().get("/sheets").int_at("items.size")
+    if reply.end is :status(201) { expect published == 1 }
+    for client in clients {
+      expect client.get("/customers/{client.name}/notices").int_at("items.size") == published
+    }
+
+    expect retried.post("{draft}/publish", `{"revision":2}`).status() == 201
+    expect manager().get("/sheets").int_at("items.size") == 1
+  })
+}
+
+test "a customer who joins while a sheet is published ends up with its prices" {
+  with_server(() => {
+    publish_edits(set("44", "1"))
+    draft = edited_draft(manager(), set("44", "2"))
+    replies = simulate(only: [], () => tasks.map_index(2, i => if i == 0 {
+      publish(draft)
+    } else {
+      add_customer("acme", 7)
+    }))
+
+    expect replies.all(reply => reply.status() == 201)
+
+    // If they were in time for the first sheet, they have its price until the notice ends.
+    acme = holder_of(issue_key("customer", "acme"))
+    had_first_sheet = acme.get("/customers/acme/notices/1").status() == 200
+    expect rate(acme, "4420", "2027-03-08") == if had_first_sheet { "1.000000" } else { "2.000000" }
+    expect rate(acme, "4420", "2027-03-09") == "2.000000"
+  })
+}
+
+type FewDays = Int where 0 <= it <= 2
+
+fn date(days_from_start: Int) -> Text { "2027-03-{(1 + days_from_start).zero_pad(2)}" }
+
+data NoticeEdits is Json { edits: EditsBody }
+
+// Applies a notice as a customer's own program would, with none of the server's code.
+fn apply_notice(edit rates: Map<Text, Rate>, notice: Str) {
+  edits = json.decode<NoticeEdits>(notice).edits
+  for prefix in edits.remove { expect rates.swap_remove(prefix) is not none }
+  for row in edits.set { rates[row.prefix] = row.rate }
+}
+
+test "notices rebuild each sheet, and lookups agree with a model" (
+  notice_days: FewDays,
+  first: SampleSheet,
+  later: [(FewDays, SampleSheet); 3],
+) {
+  with_server(() => {
+    acme = new_customer("acme", notice_days)
+    var published = List<(Int, Sheet)>(), rebuilt = Map<Text, Rate>(), today = 0
+    for (gap, sample) in [(0, first), later[0], later[1], later[2]] {
+      move_clock(day * gap)
+      today += gap
+      (draft, sheet) = (new_draft(manager()), sample.sheet())
+      expect manager().put("{draft}/rates", json.encode(SheetBody.of(sheet))).status() == 200
+      is_new = sheet != (published.last()?.1 else Sheet())
+      expect publish(draft).status() == if is_new { 201 } else { 409 }
+      if not is_new { continue }
+
+      published.push((today, sheet))
+      apply_notice(edit rebuilt, acme.get("/customers/acme/notices/{published.size}").body)
+      expect rebuilt == Map.of(sheet.keys(), prefix => ("{prefix}", sheet[prefix]))
+    }
+
+    power_loss()
+    start([])
+    for on in 0..=today + notice_days + 1 {
+      number = sim.one_of(numbers)
+      expected = samples.model_rate_on(published, notice_days, number, on)
+      expect rate(acme, "{number}", date(on)) == json.encode(expected)
+    }
+  })
+}
