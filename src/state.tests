@@ -1,0 +1,105 @@
+// These tests break each rule in `State.rules` on purpose. The routes never do, so nothing else
+// would notice if a rule were weakened or removed.
+
+const today = 100
+
+fn publication() -> Publication {
+  Publication {
+    title: "Rates",
+    author: "ann",
+    published_by: "mia",
+    published_on: today,
+    sheet: Frozen.of(Sheet()),
+  }
+}
+
+fn draft(revision: Int) -> Draft {
+  Draft { title: "Rates", author: "ann", base_version: 1, revision, sheet: Frozen.of(Sheet()) }
+}
+
+// Returns what the rules say of this edit, which is "" if they allow it. It starts with one sheet,
+// one draft, and a customer on 7 days' notice whose last notice period ends in 20 days.
+fn objection(role: Int, make_edit: fn(edit State)) -> Text {
+  var before = State {}
+  before.publications.insert(1, publication())
+  before.drafts.insert("d", draft(1))
+  before.customers.insert("acme", Terms { notice_days: 7 })
+  before.notices.insert(("acme", 1), Notice { issued_on: today - 10, increases_on: today + 20 })
+
+  var after = copy before, tx = saved_state.fake_tx("someone", Moment.epoch() + 24h * today, role)
+  make_edit(edit after)
+  saved_state.run_rules(before, after, edit tx)
+  if tx.broken_rule is some(broken) { "{broken.text()}" } else { "" }
+}
+
+fn publish(edit state: State, issued_on: Day, increases_on: Day) {
+  state.publications.insert(2, publication())
+  state.notices.insert(("acme", 2), Notice { issued_on, increases_on })
+}
+
+test "each table can only be changed by its role" {
+  analyst = access.analyst_role
+  expect objection(analyst, state => publish(edit state, today, today + 20))
+    == "only a manager publishes"
+  expect objection(analyst, state => state.customers.put("acme", Terms { notice_days: 8 }))
+    == "only a manager sets a customer's terms"
+  expect objection(analyst, state => state.keys.insert("k", ApiKey {
+    hash: "h",
+    role: :analyst,
+    name: "bo",
+  })) == "only a manager issues or revokes a key"
+
+  expect objection(access.customer_role, state => state.drafts.remove("d"))
+    == "only staff change a draft"
+}
+
+fn to_manager(make_edit: fn(edit State)) -> Text { objection(access.manager_role, make_edit) }
+
+test "what's published stays as it is" {
+  renamed = Publication { ..publication(), title: "Other" }
+  expect to_manager(state => state.publications.put(1, renamed))
+    == "a published sheet never changes"
+  expect to_manager(state => state.notices.remove(("acme", 1))) == "a notice never changes"
+}
+
+test "a notice is dated today, lasts the whole period, and doesn't overtake an earlier one" {
+  too_short = "a notice gives the customer's whole notice period"
+  expect to_manager(state => publish(edit state, today, today + 20)) == ""
+  expect to_manager(state => publish(edit state, today - 1, today + 20)) == too_short
+  expect to_manager(state => publish(edit state, today, today + 7)) == too_short
+  expect to_manager(state => publish(edit state, today, today + 8))
+    == "a customer's notice periods end in order"
+}
+
+test "no customer is left without notice" {
+  untold = "every customer has notice of the latest sheet"
+  expect to_manager(state => state.publications.insert(2, publication())) == untold
+  expect to_manager(state => state.customers.insert("zenith", Terms { notice_days: 7 })) == untold
+}
+
+test "a notice period can't simply be cut" {
+  expect to_manager(state => state.customers.put("acme", Terms { notice_days: 6 }))
+    == "new terms never bring an increase forward"
+}
+
+test "a draft can't change under the same revision" {
+  retitled = Draft { ..draft(1), title: "Other" }
+  expect to_manager(state => state.drafts.put("d", retitled))
+    == "an edit gives a draft a new revision"
+}
+
+fn add_customers(edit state: State, count: Int) {
+  for i in 0..count {
+    state.customers.insert("c{i}", Terms { notice_days: 7 })
+    state.notify("c{i}", Terms { notice_days: 7 }, today)
+  }
+}
+
+test "there are at most 100 drafts and 10,000 customers" {
+  expect to_manager(state => for i in 0..99 { state.drafts.insert("{i}", draft(1)) }) == ""
+  expect to_manager(state => for i in 0..100 { state.drafts.insert("{i}", draft(1)) })
+    == "There are 100 drafts already."
+  expect to_manager(state => add_customers(edit state, 9_999)) == ""
+  expect to_manager(state => add_customers(edit state, 10_000))
+    == "There are 10,000 customers already."
+}
