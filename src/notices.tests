@@ -48,3 +48,14 @@ test "a late customer's first notice has the whole sheet, and they can't read ea
     }
   })
 }
+
+test "a customer can't read another's notices or rates" {
+  with_server(() => {
+    (acme, zenith) = (new_customer("acme", 7), new_customer("zenith", 30))
+    publish_edits(set("44", "1"))
+    for path in ["notices", "notices/1", "notices/1/sheet", "rate?number=44"] {
+      expect acme.get("/customers/acme/{path}").status() == 200
+      expect zenith.get("/customers/acme/{path}").status() == 404
+    }
+  })
+}
