@@ -98,86 +98,103 @@ pub State is saved_state.Stored {
 
   fn rules(before: State, after: State, edit tx: Tx) {
     // A new table won't compile until it's listed here.
-    State { publications, drafts, keys, customers, notices, latest_day: _ } = after
-    is_manager = tx.role >= access.manager_role
+    State { publications: _, drafts: _, keys: _, customers: _, notices: _, latest_day: _ } = after
 
-    published_by_manager = publications.all_changes(before.publications, (_, _, _) => is_manager)
-    tx.guard_rule("only a manager publishes", published_by_manager)
-
-    sheets_are_fixed = publications.all_old_rows(before.publications, _ => false)
-    tx.guard_rule("a published sheet never changes", sheets_are_fixed)
-
-    keys_by_manager = keys.all_changes(before.keys, (_, _, _) => is_manager)
-    tx.guard_rule("only a manager issues or revokes a key", keys_by_manager)
-
-    terms_by_manager = customers.all_changes(before.customers, (_, _, _) => is_manager)
-    tx.guard_rule("only a manager sets a customer's terms", terms_by_manager)
-
-    drafts_by_staff = drafts.all_changes(before.drafts, (_, _, _) => tx.role >= access.analyst_role)
-    tx.guard_rule("only staff change a draft", drafts_by_staff)
-
-    revision_moves = drafts.all_changes(before.drafts, (_, old_draft, new_draft) => {
-      match (old_draft, new_draft) {
-        (some(was), some(now)) => now.revision > was.revision
-        else => true
-      }
-    })
-
-    tx.guard_rule("an edit gives a draft a new revision", revision_moves)
-    tx.guard_rule(
-      "the quota of drafts",
-      drafts.size() <= 100,
-      message: "There are 100 drafts already.",
-    )
-
-    notices_are_fixed = notices.all_old_rows(before.notices, _ => false)
-    tx.guard_rule("a notice never changes", notices_are_fixed)
-
-    today = staging.day_of(tx.now)
-    full_notice = notices.all_changes(before.notices, ((name, _), _, new_notice) => {
-      new_notice is some(notice)
-        and customers.get(name) is some(terms)
-        and notice.issued_on == today
-        and notice.increases_on - today > terms.notice_days
-    })
-
-    tx.guard_rule("a notice gives the customer's whole notice period", full_notice)
-
-    keeps_promise = customers.all_changes(before.customers, (_, old_terms, new_terms) => {
-      match (old_terms, new_terms) {
-        (some(was), some(now)) => now.notice(today).increases_on >= was.notice(today).increases_on
-        else => true
-      }
-    })
-
-    tx.guard_rule("new terms never bring an increase forward", keeps_promise)
-
-    // `staging.every_rise_was_announced` needs this.
-    in_order = notices.all_changes(before.notices, ((name, version), _, new_notice) => {
-      match (notices.get((name, version - 1)), new_notice) {
-        (some(earlier), some(notice)) => earlier.increases_on <= notice.increases_on
-        else => true
-      }
-    })
-
-    tx.guard_rule("a customer's notice periods end in order", in_order)
-
-    latest = after.latest_version()
-    all_are_told = if latest == before.latest_version() {
-      latest == 0
-        or customers.all_changes(before.customers, (name, _, _) => notices.has((name, latest)))
-    } else {
-      customers.all().keys().all(name => notices.has((name, latest)))
-    }
-
-    tx.guard_rule("every customer has notice of the latest sheet", all_are_told)
-
-    // Publishing writes a row for each customer, all in one change.
-    within_quota = customers.size() <= 10_000
-    tx.guard_rule(
-      "the quota of customers",
-      within_quota,
-      message: "There are 10,000 customers already.",
-    )
+    guard_roles(before, after, edit tx)
+    guard_records(before, after, edit tx)
+    guard_notice_periods(before, after, edit tx)
+    guard_quotas(after, edit tx)
   }
+}
+
+fn guard_roles(before: State, after: State, edit tx: Tx) {
+  State { publications, drafts, keys, customers, .. } = after
+  is_manager = tx.role >= access.manager_role
+
+  published_by_manager = publications.all_changes(before.publications, (_, _, _) => is_manager)
+  tx.guard_rule("only a manager publishes", published_by_manager)
+
+  keys_by_manager = keys.all_changes(before.keys, (_, _, _) => is_manager)
+  tx.guard_rule("only a manager issues or revokes a key", keys_by_manager)
+
+  terms_by_manager = customers.all_changes(before.customers, (_, _, _) => is_manager)
+  tx.guard_rule("only a manager sets a customer's terms", terms_by_manager)
+
+  drafts_by_staff = drafts.all_changes(before.drafts, (_, _, _) => tx.role >= access.analyst_role)
+  tx.guard_rule("only staff change a draft", drafts_by_staff)
+}
+
+// What someone has read can't be replaced behind their back.
+fn guard_records(before: State, after: State, edit tx: Tx) {
+  State { publications, drafts, notices, .. } = after
+
+  sheets_are_fixed = publications.all_old_rows(before.publications, _ => false)
+  tx.guard_rule("a published sheet never changes", sheets_are_fixed)
+
+  notices_are_fixed = notices.all_old_rows(before.notices, _ => false)
+  tx.guard_rule("a notice never changes", notices_are_fixed)
+
+  revision_moves = drafts.all_changes(before.drafts, (_, old_draft, new_draft) => {
+    match (old_draft, new_draft) {
+      (some(was), some(now)) => now.revision > was.revision
+      else => true
+    }
+  })
+
+  tx.guard_rule("an edit gives a draft a new revision", revision_moves)
+}
+
+fn guard_notice_periods(before: State, after: State, edit tx: Tx) {
+  State { customers, notices, .. } = after
+  today = staging.day_of(tx.now)
+  full_notice = notices.all_changes(before.notices, ((name, _), _, new_notice) => {
+    new_notice is some(notice)
+      and customers.get(name) is some(terms)
+      and notice.issued_on == today
+      and notice.increases_on - today > terms.notice_days
+  })
+
+  tx.guard_rule("a notice gives the customer's whole notice period", full_notice)
+
+  keeps_promise = customers.all_changes(before.customers, (_, old_terms, new_terms) => {
+    match (old_terms, new_terms) {
+      (some(was), some(now)) => now.notice(today).increases_on >= was.notice(today).increases_on
+      else => true
+    }
+  })
+
+  tx.guard_rule("new terms never bring an increase forward", keeps_promise)
+
+  // `staging.every_rise_was_announced` needs this.
+  in_order = notices.all_changes(before.notices, ((name, version), _, new_notice) => {
+    match (notices.get((name, version - 1)), new_notice) {
+      (some(earlier), some(notice)) => earlier.increases_on <= notice.increases_on
+      else => true
+    }
+  })
+
+  tx.guard_rule("a customer's notice periods end in order", in_order)
+
+  latest = after.latest_version()
+  all_are_told = if latest == before.latest_version() {
+    latest == 0
+      or customers.all_changes(before.customers, (name, _, _) => notices.has((name, latest)))
+  } else {
+    customers.all().keys().all(name => notices.has((name, latest)))
+  }
+
+  tx.guard_rule("every customer has notice of the latest sheet", all_are_told)
+}
+
+fn guard_quotas(state: State, edit tx: Tx) {
+  few_drafts = state.drafts.size() <= 100
+  tx.guard_rule("the quota of drafts", few_drafts, message: "There are 100 drafts already.")
+
+  // Publishing writes a row for each customer, all in one change.
+  few_customers = state.customers.size() <= 10_000
+  tx.guard_rule(
+    "the quota of customers",
+    few_customers,
+    message: "There are 10,000 customers already.",
+  )
 }
