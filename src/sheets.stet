@@ -51,6 +51,10 @@ pub fn rate_for(sheet: Sheet, number: Digits) -> Rate? {
 
 // Having no rate counts as the highest price, since the number can't be called at all.
 pub fn costs_more(rate: Rate?, than: Rate?) -> Bool {
+  // The claims about rises are written with this, so they need it to mean what it says.
+  claim if rate is some(one) and than is some(other) { result == (one.units > other.units) }
+  claim if rate is none or than is none { result == (than is not none) }
+
   match (rate, than) {
     (some(one), some(other)) => one > other
     (none, some(_)) => true
