@@ -16,3 +16,18 @@ SPEC.md doesn't settle these. Each has the answer that the program gives today.
 5. Applying my change notice to the previous sheet reproduces the new sheet exactly.
 6. Only a manager publishes, and what's published is exactly the draft that they reviewed.
 7. No other customer sees my notices or my terms, and no customer sees a draft.
+
+## Other rules
+- A prefix or a number is 1 to 15 digits in international form, with no "+" and no leading 0. A rate is the price of a minute, from 0 to 1,000,000, in the operator's one currency. One with more than 6 decimal places is refused, and not rounded.
+- A number may be as short as its prefix. So 44 still has a range of its own, and isn't redundant, when 440 to 449 are all listed.
+- A prefix is redundant if the nearest shorter one has the same rate. It's only removed when an analyst prunes the draft.
+- A decrease covers the whole UTC day on which it's published. Undoing one is an increase, even on the same day.
+- A notice's `old_rate` and `new_rate` are those of the two published sheets. While an earlier increase is pending, the customer may pay less than either.
+- A lookup for a future date goes by what has been published so far.
+- A new customer starts on the latest sheet at once, even if others are still in its notice period, and has no rates for earlier days. Their first notice starts from the empty sheet, which is version 0.
+- A request that gives a prefix twice, or removes one that the draft doesn't list, is refused as a whole.
+- Any analyst may edit any draft, and a manager may publish their own. Publishing removes the draft.
+- A draft with no edits can't be published. Nor can one that was begun before the latest sheet, since it would undo that sheet. To carry it over, send its review's `edits` to a new draft.
+- A notice period is 0 to 3,650 days. A name is 1 to 64 lower-case letters, digits, hyphens or underscores.
+- A customer can't be removed, so their past rates can always be looked up. Revoking their keys ends their access.
+- If the server's date is earlier than that of a saved change, publishing and changes to customers are refused with `clock_behind` until it catches up.
