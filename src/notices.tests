@@ -1,5 +1,5 @@
 import server/scenarios { day, move_clock }
-import ./scenes { new_customer, publish_edits, set, uk_rates, with_server }
+import ./scenes { new_customer, publish_edits, rate, set, uk_rates, with_server }
 
 with scenarios
 
@@ -30,6 +30,22 @@ test "a withdrawal is dated as an increase is" {
     publish_edits(`{"remove":["44"]}`)
     expect acme.get("/customers/acme/notices/2").json_at("changes.0")
       == `{"prefix":"44","except":[],"old_rate":1.000000,"new_rate":null,"kind":"withdrawn","cause":"prefix_removed","hidden":false,"effective_on":"2027-03-09"}`
+  })
+}
+
+test "a decrease that trims a pending increase is a ceiling until that increase's date" {
+  with_server(() => {
+    acme = new_customer("acme", 7)
+    publish_edits(set("44", "10"))
+    publish_edits(set("44", "20"))
+    move_clock(day * 3)
+    publish_edits(set("44", "15"))
+
+    expect acme.get("/customers/acme/notices/2").text_at("changes.0.effective_on") == "2027-03-09"
+    expect acme.get("/customers/acme/notices/3").json_at("changes.0")
+      == `{"prefix":"44","except":[],"old_rate":20.000000,"new_rate":15.000000,"kind":"decrease","cause":"repriced","hidden":false,"effective_on":"2027-03-04"}`
+    expect rate(acme, "4420", "2027-03-08") == "10.000000"
+    expect rate(acme, "4420", "2027-03-09") == "15.000000"
   })
 }
 

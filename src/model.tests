@@ -1,0 +1,188 @@
+// Runs the server beside a plain model of NOTES.md, with customers who join late and change their
+// notice periods. Nothing here calls the server's pricing code.
+import json { Json }
+import sim
+import server/scenarios { day, move_clock, power_loss, start, TestClient }
+import ./samples { model_price, numbers, SampleSheet }
+import ./scenes { manager, new_customer, new_draft, publish, rate, with_server }
+import ./sheets { Digits, Rate, Sheet }
+import ./wire { EditsBody, SheetBody }
+
+with scenarios
+
+fn date(days_from_start: Int) -> Text { "2027-03-{(1 + days_from_start).zero_pad(2)}" }
+
+data Told { version: Int, sheet: Sheet, issued_on: Int, increases_on: Int }
+
+// `periods` has each notice period that they've had, and the day on which it began.
+data Account { client: TestClient, periods: List<(Int, Int)>, told: List<Told> = [] }
+
+// Each period has to pass, counted from the last day on which it applied.
+fn Account.earliest_increase(self, today: Int) -> Int {
+  var earliest = 0
+  for at, (notice_days, _) in @periods {
+    last_day = @periods.get(at + 1)?.1 else today
+    earliest = max(earliest, last_day + notice_days + 1)
+  }
+
+  earliest
+}
+
+fn Account.tell(edit self, version: Int, sheet: Sheet, today: Int) {
+  @told.push(Told { version, sheet, issued_on: today, increases_on: @earliest_increase(today) })
+}
+
+// A sheet's price is on offer from its first day, until a later sheet's notice period has ended.
+fn Account.pays(self, number: Digits, on: Int) -> Rate? {
+  var prices = List<Rate>()
+  for at, told in @told {
+    is_replaced = @told[at + 1..].any(later => later.increases_on <= on)
+    if told.issued_on <= on and not is_replaced and model_price(told.sheet, number) is some(price) {
+      prices.push(price)
+    }
+  }
+
+  prices.min()
+}
+
+fn Account.look_up(self, number: Digits, on: Text) -> Rate? {
+  json.decode<Rate?>(rate(@client, "{number}", on))
+}
+
+// A notice, as a customer's own program would read it.
+data Change is Json {
+  prefix: Text,
+  except: List<Text>,
+  old_rate: Rate?,
+  new_rate: Rate?,
+  kind: Text,
+  effective_on: Text,
+}
+
+data Notice is Json {
+  issued_on: Text,
+  increases_on: Text,
+  previous_version: Int,
+  edits: EditsBody,
+  changes: List<Change>,
+}
+
+fn Change.covers(self, number: Digits) -> Bool {
+  "{number}".starts_with(@prefix) and not @except.any(longer => "{number}".starts_with(longer))
+}
+
+fn kind_of(old_rate: Rate?, new_rate: Rate?) -> Text {
+  was = old_rate else return "new_destination"
+  now = new_rate else return "withdrawn"
+  if now > was { "increase" } else { "decrease" }
+}
+
+fn is_at_most(charged: Rate?, limit: Rate?) -> Bool {
+  ceiling = limit else return true
+  charged is some(amount) and amount <= ceiling
+}
+
+fn Account.check_notice(self, at: Size) {
+  told = @told[at]
+  (previous_version, previous) = if at == 0 {
+    (0, Sheet())
+  } else {
+    (@told[at - 1].version, @told[at - 1].sheet)
+  }
+
+  reply = @client.get("/customers/{@client.name}/notices/{told.version}")
+  notice = json.decode<Notice>(reply.body)
+  expect notice.previous_version == previous_version
+  expect (notice.issued_on, notice.increases_on) == (date(told.issued_on), date(told.increases_on))
+
+  var rebuilt = Map.of(previous.keys(), prefix => ("{prefix}", previous[prefix]))
+  for prefix in notice.edits.remove { expect rebuilt.swap_remove(prefix) is not none }
+  for row in notice.edits.set { rebuilt[row.prefix] = row.rate }
+  expect rebuilt == Map.of(told.sheet.keys(), prefix => ("{prefix}", told.sheet[prefix]))
+
+  for number in numbers {
+    (old_rate, new_rate) = (model_price(previous, number), model_price(told.sheet, number))
+    found = notice.changes.filter(change => change.covers(number))
+    expect found.size == if old_rate == new_rate { 0 } else { 1 }
+    change = found.first() else continue
+    expect (change.old_rate, change.new_rate) == (old_rate, new_rate)
+    expect change.kind == kind_of(old_rate, new_rate)
+
+    waits = change.kind is "increase" | "withdrawn"
+    expect change.effective_on == date(if waits { told.increases_on } else { told.issued_on })
+  }
+
+  // The lookup bears out what the notice says, whichever other notices overlap it.
+  if notice.changes.is_empty() { return }
+  change = sim.one_of(notice.changes)
+  number = numbers.first_where(one => change.covers(one)) else panic("a change covers its prefix")
+  if change.kind is "increase" | "withdrawn" {
+    expect is_at_most(@look_up(number, date(told.increases_on - 1)), change.old_rate)
+  } else {
+    expect is_at_most(@look_up(number, change.effective_on), change.new_rate)
+  }
+
+  if at == @told.size - 1 {
+    expect @look_up(number, notice.increases_on) == change.new_rate
+  }
+}
+
+// One name begins with another, so that their rows are next to each other in the store.
+type Who = acme | acme2 | zenith
+type Gap = Int where 0 <= it <= 2
+type NoticeDays = Int where 0 <= it <= 6
+
+// Some days pass, a customer joins or gets a new notice period, and then a sheet may be published.
+data Step { gap: Gap, who: Who, notice_days: NoticeDays, publishes: SampleSheet }
+
+fn play(steps: [Step]) {
+  var accounts = Map<Text, Account>(), latest = Sheet(), version = 0, today = 0
+  for Step { gap, who, notice_days, publishes } in steps {
+    move_clock(day * gap)
+    today += gap
+
+    if edit accounts.get(who.name) is some(account) {
+      terms = json.object().put("notice_days", notice_days).finish()
+      expect manager().patch("/customers/{who.name}", terms).status() == 200
+      account.periods.push((notice_days, today))
+    } else {
+      client = new_customer(who.name, notice_days)
+      var account = Account { client, periods: [(notice_days, today)] }
+      if version > 0 { account.tell(version, latest, today) }
+      accounts[who.name] = account
+    }
+
+    (draft, sheet) = (new_draft(manager()), publishes.sheet())
+    expect manager().put("{draft}/rates", json.encode(SheetBody.of(sheet))).status() == 200
+    expect publish(draft).status() == if sheet == latest { 409 } else { 201 }
+    if sheet != latest {
+      (latest, version) = (sheet, version + 1)
+      for _, edit account in accounts { account.tell(version, sheet, today) }
+    }
+  }
+
+  power_loss()
+  start([])
+  for name, account in accounts {
+    earliest = account.earliest_increase(today)
+    expect account.client.get("/customers/{name}").text_at("earliest_increase_on") == date(earliest)
+    listed = account.client.get("/customers/{name}/notices")
+    expect listed.int_at("items.size") == account.told.size
+    for at, told in account.told {
+      expect listed.int_at("items.{at}.version") == told.version
+      account.check_notice(at)
+    }
+
+    for on in 0..=earliest {
+      number = sim.one_of(numbers)
+      expect account.look_up(number, date(on)) == account.pays(number, on)
+    }
+  }
+}
+
+test "notices and lookups agree with a model, as customers join and change their terms" (
+  steps: [Step; 6],
+) {
+  set_time_limit(120s)
+  with_server(() => play(steps))
+}
