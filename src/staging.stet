@@ -30,6 +30,12 @@ pub fn Terms.with_notice_days(self, notice_days: NoticeDays, today: Day) -> Term
   claim result.notice_days == notice_days
   claim result.notice(today).increases_on >= @notice(today).increases_on
 
+  // A sheet on any later day waits for the new period, and for the old one to pass from today. It
+  // waits no longer than that.
+  claim every day: Day {
+    result.notice(day).increases_on == max(day + notice_days + 1, @notice(today).increases_on)
+  }
+
   Terms { notice_days, no_increase_before: @notice(today).increases_on }
 }
 
