@@ -9,12 +9,33 @@ import ./sheets { costs_more, Digits, price, Rate, rate_for, Sheet }
 pub type Kind is Json = increase | decrease | withdrawn | new_destination
 pub type Cause is Json = repriced | prefix_added | prefix_removed
 
-pub data PriceChange { old_rate: Rate?, new_rate: Rate?, cause: Cause }
+pub data PriceChange { old_rate: Rate?, new_rate: Rate?, cause: Cause } where old_rate != new_rate
+
+// What each kind tells a reader about the two rates.
+pub spec fn Kind.fits(self, old_rate: Rate?, new_rate: Rate?) -> Bool {
+  match self {
+    :increase => old_rate is some(was) and new_rate is some(now) and now.units > was.units
+    :decrease => old_rate is some(was) and new_rate is some(now) and now.units < was.units
+    :withdrawn => old_rate is not none and new_rate is none
+    :new_destination => old_rate is none and new_rate is not none
+  }
+}
+
+// What each cause tells a reader about the rows for a prefix.
+pub spec fn Cause.fits(self, old_row: Rate?, new_row: Rate?) -> Bool {
+  match self {
+    :repriced => old_row is not none and new_row is not none and old_row != new_row
+    :prefix_added => old_row is none and new_row is not none
+    :prefix_removed => old_row is not none and new_row is none
+  }
+}
 
 // A withdrawn destination is a rise too, and waits for the notice period as an increase does.
 pub fn PriceChange.is_rise(self) -> Bool { costs_more(@new_rate, than: @old_rate) }
 
 pub fn PriceChange.kind(self) -> Kind {
+  claim result.fits(@old_rate, @new_rate)
+
   match (@old_rate, @new_rate) {
     (none, _) => :new_destination
     (_, none) => :withdrawn
@@ -27,9 +48,8 @@ pub fn PriceChange.is_hidden_increase(self) -> Bool {
   @kind() is :increase and @cause is not :repriced
 }
 
-// The prefix of the range that a number is in.
-pub fn range_of(before: Sheet, after: Sheet, number: Digits) -> Digits? {
-  claim terminates
+// The longest prefix of a number that either sheet lists.
+pub spec fn nearest_listed(before: Sheet, after: Sheet, number: Digits) -> Digits? {
   claim if result is some(prefix) {
     (before.has(prefix) or after.has(prefix))
       and sheets.starts_with(number, prefix)
@@ -38,6 +58,20 @@ pub fn range_of(before: Sheet, after: Sheet, number: Digits) -> Digits? {
   } else {
     price(before, number) is none and price(after, number) is none
   }
+
+  if before.has(number) or after.has(number) {
+    number
+  } else if number >= 10 {
+    nearest_listed(before, after, number / 10)
+  } else {
+    none
+  }
+}
+
+// The prefix of the range that a number is in.
+pub fn range_of(before: Sheet, after: Sheet, number: Digits) -> Digits? {
+  claim terminates
+  claim result == nearest_listed(before, after, number)
 
   if before.has(number) or after.has(number) { return number }
 
@@ -68,6 +102,8 @@ pub fn compare(before: Sheet, after: Sheet) -> Map<Digits, PriceChange> {
       and change.new_rate == price(after, prefix)
       and change.cause == cause_at(before, after, prefix)
   }
+
+  claim every prefix, change in result { change.cause.fits(before.get(prefix), after.get(prefix)) }
 
   var changes = Map<Digits, PriceChange>()
   for prefix in sheets.prefixes_of_either(before, after) {
@@ -102,10 +138,38 @@ pub proof fn every_increase_is_plain_or_flagged(before: Sheet, after: Sheet, num
   }
 }
 
+pub spec fn is_exception(before: Sheet, after: Sheet, prefix: Digits, longer: Digits) -> Bool {
+  (before.has(longer) or after.has(longer))
+    and longer >= 10
+    and nearest_listed(before, after, longer / 10) == prefix
+}
+
+// A range is just the numbers that start with its prefix and with none of its exceptions.
+pub proof fn exceptions_bound_a_range(before: Sheet, after: Sheet, prefix: Digits, number: Digits) {
+  require before.has(prefix) or after.has(prefix)
+  claim (nearest_listed(before, after, number) == prefix)
+    == (sheets.starts_with(number, prefix) and every longer: Digits {
+      not (is_exception(before, after, prefix, longer) and sheets.starts_with(number, longer))
+    })
+
+  if number >= 10 { exceptions_bound_a_range(before, after, prefix, number / 10) }
+}
+
 // For each range, returns the nearest longer prefixes, whose numbers aren't part of it.
 pub fn exceptions(before: Sheet, after: Sheet) -> Map<Digits, List<Digits>> {
+  claim every prefix: Digits, other: Digits {
+    (result.get(prefix) is some(others) and others.has(other))
+      == is_exception(before, after, prefix, other)
+  }
+
   var longer = Map<Digits, List<Digits>>()
-  for prefix in sheets.prefixes_of_either(before, after) {
+  prefixes = sheets.prefixes_of_either(before, after)
+  for prefix in prefixes {
+    invariant every shorter: Digits, other: Digits {
+      (longer.get(shorter) is some(others) and others.has(other))
+        == (is_exception(before, after, shorter, other) and not _rest.has(other))
+    }
+
     if prefix >= 10 and range_of(before, after, prefix / 10) is some(shorter) {
       longer.get_or_insert(shorter, []).push(prefix)
     }

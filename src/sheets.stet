@@ -17,6 +17,13 @@ pub spec fn starts_with(number: Digits, prefix: Digits) -> Bool {
   number == prefix or (number >= 10 and starts_with(number / 10, prefix))
 }
 
+// The arithmetic above agrees with how a person reads the digits.
+pub proof fn starts_with_reads_as_written(number: Digits, prefix: Digits) {
+  claim starts_with(number, prefix) == "{number}".starts_with("{prefix}")
+
+  if number >= 10 { starts_with_reads_as_written(number / 10, prefix) }
+}
+
 // What the sheet charges for a number. It's none if the number can't be called.
 pub spec fn price(sheet: Sheet, number: Digits) -> Rate? {
   if sheet.has(number) {
