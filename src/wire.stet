@@ -3,8 +3,8 @@ import error
 import json { Json }
 import server/http
 import ./edits { Edits }
-import ./ranges { Cause, Kind }
-import ./sheets { Digits, Rate, Sheet }
+import ./ranges { Cause, Kind, PriceChange }
+import ./sheets { Digits, price, Rate, Sheet }
 
 // The limits for a route that reads, sends or compares whole sheets.
 pub const whole_sheets = http.Options { max_body: 32 << 20, cpu: 10s, memory: 1 << 30 }
@@ -24,6 +24,8 @@ pub fn digits(text: DigitsText) -> Digits {
 
 // Returns the prefixes in the order of a phone book, so that 44 comes just before 447.
 pub fn in_dialing_order(prefixes: [Digits]) -> List<Digits> {
+  claim is_permutation(result, prefixes)
+
   prefixes.sorted_by(prefix => "{prefix}")
 }
 
@@ -87,19 +89,102 @@ pub data ChangeView {
 
 pub ChangeView is Json { writes_null = true }
 
+// Whether a reader would take this change to be about the number.
+pub spec fn ChangeView.covers(self, number: Digits) -> Bool {
+  "{number}".starts_with(@prefix) and every longer in @except { not "{number}".starts_with(longer) }
+}
+
+// Whether all that this change says is true of the number.
+pub spec fn ChangeView.is_true_of(self, before: Sheet, after: Sheet, number: Digits) -> Bool {
+  @old_rate == price(before, number)
+    and @new_rate == price(after, number)
+    and @kind.fits(@old_rate, @new_rate)
+    and @hidden == (@kind is :increase and @cause is not :repriced)
+    and ranges.nearest_listed(before, after, number) is some(prefix)
+    and @prefix == "{prefix}"
+    and @cause.fits(before.get(prefix), after.get(prefix))
+}
+
+// Each number whose price differs is covered by exactly one of the changes, and no other number is.
+pub spec fn are_the_changes(
+  changes: [ChangeView],
+  before: Sheet,
+  after: Sheet,
+  number: Digits,
+) -> Bool {
+  (price(before, number) == price(after, number) or any change in changes { change.covers(number) })
+    and (every change in changes {
+      not change.covers(number) or change.is_true_of(before, after, number)
+    })
+    and every j in 0..changes.size {
+      every i in 0..j {
+        not (changes[i].covers(number) and changes[j].covers(number))
+      }
+    }
+}
+
+fn describe(prefix: Digits, except: [Digits], change: PriceChange) -> ChangeView {
+  claim every number: Digits {
+    result.covers(number)
+      == (sheets.starts_with(number, prefix)
+        and every longer in except { not sheets.starts_with(number, longer) })
+  }
+
+  claim result.prefix == "{prefix}"
+    and result.old_rate == change.old_rate
+    and result.new_rate == change.new_rate
+    and result.kind == change.kind()
+    and result.cause == change.cause
+    and result.hidden == change.is_hidden_increase()
+
+  prove every number: Digits, other: Digits {
+    sheets.starts_with(number, other) == "{number}".starts_with("{other}")
+  } by {
+    sheets.starts_with_reads_as_written(number, other)
+  }
+
+  ChangeView {
+    prefix: "{prefix}",
+    except: in_dialing_order(except).map(longer => "{longer}"),
+    old_rate: change.old_rate,
+    new_rate: change.new_rate,
+    kind: change.kind(),
+    cause: change.cause,
+    hidden: change.is_hidden_increase(),
+  }
+}
+
 pub fn describe_changes(before: Sheet, after: Sheet) -> List<ChangeView> {
+  claim every number: Digits { are_the_changes(result, before, after, number) }
+
   changes = ranges.compare(before, after)
   exceptions = ranges.exceptions(before, after)
-  in_dialing_order(changes.keys()).map(prefix => {
-    change = changes[prefix]
-    ChangeView {
-      prefix: "{prefix}",
-      except: in_dialing_order(exceptions.get(prefix) else []).map(longer => "{longer}"),
-      old_rate: change.old_rate,
-      new_rate: change.new_rate,
-      kind: change.kind(),
-      cause: change.cause,
-      hidden: change.is_hidden_increase(),
+  prefixes = in_dialing_order(changes.keys())
+  prove every prefix: Digits { prefixes.has(prefix) == changes.has(prefix) }
+  prove every j in 0..prefixes.size {
+    every i in 0..j { prefixes[i] != prefixes[j] }
+  }
+
+  views = prefixes.map(prefix => describe(prefix, exceptions.get(prefix) else [], changes[prefix]))
+  prove every number: Digits {
+    every i in 0..views.size {
+      views[i].covers(number) == (ranges.nearest_listed(before, after, number) == prefixes[i])
     }
-  })
+  } by {
+    ranges.exceptions_bound_a_range(before, after, prefixes[i], number)
+  }
+
+  prove every number: Digits {
+    if price(before, number) != price(after, number) {
+      any view in views { view.covers(number) }
+    }
+  } by {
+    prove ranges.nearest_listed(before, after, number) is some(prefix) and prefixes.has(prefix)
+    if prefixes.find_where(prefix => ranges.nearest_listed(before, after, number) == prefix)
+        is some(at) {
+      prove views[at].covers(number)
+    }
+  }
+
+  views
 }
