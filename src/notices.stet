@@ -6,7 +6,6 @@ import time { Date }
 import server/http { Request }
 import server/verbs { Verbs }
 import ./access { Reader }
-import ./edits
 import ./paging { Page, Wanted }
 import ./staging { Notice }
 import ./state { database }
@@ -67,7 +66,7 @@ fn show(reader: Reader, request: Request, version: Int) -> NoticeView {
     NoticeView {
       heading: Flat(heading(version, notice)),
       previous_version,
-      edits: EditsBody.of(edits.between(before, after)),
+      edits: EditsBody.between(before, after),
       changes,
     }
   })

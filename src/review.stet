@@ -4,7 +4,6 @@ import json { Json }
 import server/http { Request }
 import server/verbs { Verbs }
 import ./access { Analyst }
-import ./edits
 import ./ranges
 import ./sheets
 import ./state { database }
@@ -48,7 +47,7 @@ fn review(_: Analyst, request: Request, id: Str) -> Review {
         new_destinations: changes.count(change => change.kind is :new_destination),
         redundant_prefixes: draft.sheet.size - sheets.without_redundant(draft.sheet).size,
       },
-      edits: EditsBody.of(edits.between(base, draft.sheet)),
+      edits: EditsBody.between(base, draft.sheet),
       changes,
     }
   })

@@ -31,9 +31,19 @@ pub fn in_dialing_order(prefixes: [Digits]) -> List<Digits> {
 
 pub data Row is Json { prefix: DigitsText, rate: Rate }
 
+spec fn has_row(rows: [Row], prefix: Digits, rate: Rate) -> Bool {
+  any row in rows { row.prefix == "{prefix}" and row.rate == rate }
+}
+
 pub data SheetBody is Json { rates: List<Row> }
 
+pub spec fn SheetBody.lists(self, sheet: Sheet) -> Bool {
+  every prefix: Digits, rate: Rate { has_row(@rates, prefix, rate) == (sheet.get(prefix) == rate) }
+}
+
 pub fn SheetBody.of(sheet: Sheet) -> SheetBody {
+  claim result.lists(sheet)
+
   SheetBody {
     rates: in_dialing_order(sheet.keys())
       .map(prefix => Row { prefix: "{prefix}", rate: sheet[prefix] }),
@@ -48,10 +58,36 @@ pub fn SheetBody.sheet(self) -> Sheet {
 
 pub data EditsBody is Json { set: List<Row> = [], remove: List<DigitsText> = [] }
 
-pub fn EditsBody.of(edits: Edits) -> EditsBody {
+// Whether this sets just the rows that are new in `after`, and removes just the prefixes that are
+// gone.
+pub spec fn EditsBody.leads(self, before: Sheet, after: Sheet) -> Bool {
+  (every prefix: Digits, rate: Rate {
+    has_row(@set, prefix, rate) == (after.get(prefix) == rate and before.get(prefix) != rate)
+  })
+    and every prefix: Digits {
+      (any removed in @remove { removed == "{prefix}" })
+        == (before.has(prefix) and not after.has(prefix))
+    }
+}
+
+pub fn EditsBody.between(before: Sheet, after: Sheet) -> EditsBody {
+  claim result.leads(before, after)
+
+  differences = edits.between(before, after)
+  prefixes = in_dialing_order(differences.keys())
+  prove every prefix: Digits { prefixes.has(prefix) == differences.has(prefix) }
   var body = EditsBody {}
-  for prefix in in_dialing_order(edits.keys()) {
-    match edits[prefix] {
+  for at, prefix in prefixes {
+    invariant every done: Digits, rate: Rate {
+      has_row(body.set, done, rate) == (prefixes[..at].has(done) and after.get(done) == rate)
+    }
+
+    invariant every done: Digits {
+      (any removed in body.remove { removed == "{done}" })
+        == (prefixes[..at].has(done) and not after.has(done))
+    }
+
+    match differences[prefix] {
       some(rate) => body.set.push(Row { prefix: "{prefix}", rate })
       none => body.remove.push("{prefix}")
     }
