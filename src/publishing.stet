@@ -6,7 +6,7 @@ import server/http { Created, Reply, Request, Response }
 import server/verbs { Verbs }
 import ./access { Analyst, Manager }
 import ./paging { Page, Wanted }
-import ./state { database, Publication }
+import ./state { Approved, database, Publication }
 import ./wire { SheetBody }
 
 pub fn add_routes(edit router: http.Router<Text>) {
@@ -69,6 +69,7 @@ fn publish_draft(manager: Manager, request: Request, id: Str, approval: Approval
       published_by: tx.user_id,
       published_on: today,
       sheet: draft.sheet,
+      approved: Approved { draft_id: id, revision: approval.revision },
     }
 
     state.publications.insert(version, publication)

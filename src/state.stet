@@ -33,12 +33,16 @@ pub data Draft {
   sheet: Frozen<Sheet>,
 }
 
+// The draft that a manager asked to publish, and the revision that they said they had reviewed.
+pub data Approved { draft_id: Text, revision: Int }
+
 pub data Publication {
   title: Title,
   author: Text,
   published_by: Text,
   published_on: Day,
   sheet: Frozen<Sheet>,
+  approved: Approved? = none,  // only none for a sheet that's older than this field
 }
 
 pub type State {
@@ -102,6 +106,7 @@ pub State is saved_state.Stored {
 
     guard_roles(before, after, edit tx)
     guard_records(before, after, edit tx)
+    guard_publishing(before, after, edit tx)
     guard_notice_periods(before, after, edit tx)
     guard_quotas(after, edit tx)
   }
@@ -142,6 +147,40 @@ fn guard_records(before: State, after: State, edit tx: Tx) {
   })
 
   tx.guard_rule("an edit gives a draft a new revision", revision_moves)
+}
+
+// A review compares one revision of a draft with its base, so that has to be the step that's taken.
+fn guard_publishing(before: State, after: State, edit tx: Tx) {
+  State { publications, drafts, .. } = after
+  latest = before.latest_version()
+
+  as_reviewed = publications.all_changes(before.publications, (_, _, new_publication) => {
+    new_publication is some(publication)
+      and publication.approved is some(approved)
+      and before.drafts.get(approved.draft_id) is some(draft)
+      and draft.revision == approved.revision
+      and draft.sheet == publication.sheet
+  })
+
+  tx.guard_rule("what's published is the revision that was reviewed", as_reviewed)
+
+  follows_base = publications.all_changes(before.publications, (version, _, new_publication) => {
+    version == latest + 1
+      and new_publication?.approved is some(approved)
+      and before.drafts.get(approved.draft_id)?.base_version == latest
+  })
+
+  tx.guard_rule("a sheet comes next after the one that its draft began from", follows_base)
+
+  base_is_true = drafts.all_changes(before.drafts, (_, old_draft, new_draft) => {
+    match (old_draft, new_draft) {
+      (none, some(now)) => now.base_version == latest and now.sheet == before.sheet(latest)
+      (some(was), some(now)) => now.base_version == was.base_version
+      (_, none) => true
+    }
+  })
+
+  tx.guard_rule("a draft begins as the latest sheet, and keeps that base", base_is_true)
 }
 
 fn guard_notice_periods(before: State, after: State, edit tx: Tx) {

@@ -10,6 +10,7 @@ fn publication() -> Publication {
     published_by: "mia",
     published_on: today,
     sheet: Frozen.of(Sheet()),
+    approved: Approved { draft_id: "d", revision: 1 },
   }
 }
 
@@ -18,11 +19,12 @@ fn draft(revision: Int) -> Draft {
 }
 
 // Returns what the rules say of this edit, which is "" if they allow it. It starts with one sheet,
-// one draft, and a customer on 7 days' notice whose last notice period ends in 20 days.
+// a draft, a stale draft, and a customer on 7 days' notice whose last period ends in 20 days.
 fn objection(role: Int, make_edit: fn(edit State)) -> Text {
   var before = State {}
   before.publications.insert(1, publication())
   before.drafts.insert("d", draft(1))
+  before.drafts.insert("stale", Draft { ..draft(1), base_version: 0 })
   before.customers.insert("acme", Terms { notice_days: 7 })
   before.notices.insert(("acme", 1), Notice { issued_on: today - 10, increases_on: today + 20 })
 
@@ -62,6 +64,42 @@ test "what's published stays as it is" {
   expect to_manager(state => state.notices.remove(("acme", 1))) == "a notice never changes"
 }
 
+fn to_publishing(version: Int, published: Publication) -> Text {
+  to_manager(state => state.publications.insert(version, published))
+}
+
+fn approving(draft_id: Text, revision: Int) -> Publication {
+  Publication { ..publication(), approved: Approved { draft_id, revision } }
+}
+
+const other_sheet: Sheet = Map.of_pairs([(44, 1)])
+
+test "only the reviewed revision of a draft is published" {
+  unreviewed = "what's published is the revision that was reviewed"
+  expect to_publishing(2, approving("d", 2)) == unreviewed
+  expect to_publishing(2, approving("unknown", 1)) == unreviewed
+  expect to_publishing(2, Publication { ..publication(), approved: none }) == unreviewed
+  expect to_publishing(2, Publication { ..publication(), sheet: Frozen.of(other_sheet) })
+    == unreviewed
+}
+
+test "a stale draft isn't published, and no version is skipped" {
+  out_of_turn = "a sheet comes next after the one that its draft began from"
+  expect to_publishing(2, approving("stale", 1)) == out_of_turn
+  expect to_publishing(3, publication()) == out_of_turn
+}
+
+test "a draft can't claim a base that it didn't begin from" {
+  false_base = "a draft begins as the latest sheet, and keeps that base"
+  expect to_manager(state => state.drafts.put("stale", draft(2))) == false_base
+  expect to_manager(state => state.drafts.insert("e", Draft { ..draft(1), base_version: 2 }))
+    == false_base
+  expect to_manager(state => state.drafts.insert("e", Draft {
+    ..draft(1),
+    sheet: Frozen.of(other_sheet),
+  })) == false_base
+}
+
 test "a notice is dated today, lasts the whole period, and doesn't overtake an earlier one" {
   too_short = "a notice gives the customer's whole notice period"
   expect to_manager(state => publish(edit state, today, today + 20)) == ""
@@ -96,8 +134,8 @@ fn add_customers(edit state: State, count: Int) {
 }
 
 test "there are at most 100 drafts and 10,000 customers" {
-  expect to_manager(state => for i in 0..99 { state.drafts.insert("{i}", draft(1)) }) == ""
-  expect to_manager(state => for i in 0..100 { state.drafts.insert("{i}", draft(1)) })
+  expect to_manager(state => for i in 0..98 { state.drafts.insert("{i}", draft(1)) }) == ""
+  expect to_manager(state => for i in 0..99 { state.drafts.insert("{i}", draft(1)) })
     == "There are 100 drafts already."
   expect to_manager(state => add_customers(edit state, 9_999)) == ""
   expect to_manager(state => add_customers(edit state, 10_000))
