@@ -107,6 +107,7 @@ pub State is saved_state.Stored {
     guard_roles(before, after, edit tx)
     guard_records(before, after, edit tx)
     guard_publishing(before, after, edit tx)
+    guard_dates(before, after, edit tx)
     guard_notice_periods(before, after, edit tx)
     guard_quotas(after, edit tx)
   }
@@ -131,13 +132,17 @@ fn guard_roles(before: State, after: State, edit tx: Tx) {
 
 // What someone has read can't be replaced behind their back.
 fn guard_records(before: State, after: State, edit tx: Tx) {
-  State { publications, drafts, notices, .. } = after
+  State { publications, drafts, customers, notices, .. } = after
 
   sheets_are_fixed = publications.all_old_rows(before.publications, _ => false)
   tx.guard_rule("a published sheet never changes", sheets_are_fixed)
 
   notices_are_fixed = notices.all_old_rows(before.notices, _ => false)
   tx.guard_rule("a notice never changes", notices_are_fixed)
+
+  // Otherwise, adding them again would be a way round their notice period.
+  customers_stay = customers.all_changes(before.customers, (_, _, terms) => terms is not none)
+  tx.guard_rule("a customer is never removed", customers_stay)
 
   revision_moves = drafts.all_changes(before.drafts, (_, old_draft, new_draft) => {
     match (old_draft, new_draft) {
@@ -183,14 +188,36 @@ fn guard_publishing(before: State, after: State, edit tx: Tx) {
   tx.guard_rule("a draft begins as the latest sheet, and keeps that base", base_is_true)
 }
 
+// A change that's dated before an earlier one would rewrite past prices.
+fn guard_dates(before: State, after: State, edit tx: Tx) {
+  State { publications, customers, notices, latest_day, .. } = after
+  today = staging.day_of(tx.now)
+
+  is_dated = before.latest_day <= today and latest_day == today
+  needs_no_date = latest_day == before.latest_day
+    and publications.all_changes(before.publications, (_, _, _) => false)
+    and customers.all_changes(before.customers, (_, _, _) => false)
+    and notices.all_changes(before.notices, (_, _, _) => false)
+  tx.guard_rule("sheets, terms and notices are saved in date order", is_dated or needs_no_date)
+
+  published_today = publications.all_new_values(
+    before.publications,
+    publication => publication.published_on,
+    day => day == today,
+  )
+  issued_today =
+    notices.all_new_values(before.notices, notice => notice.issued_on, day => day == today)
+  tx.guard_rule("a new sheet or notice has today's date", published_today and issued_today)
+}
+
 fn guard_notice_periods(before: State, after: State, edit tx: Tx) {
   State { customers, notices, .. } = after
   today = staging.day_of(tx.now)
   full_notice = notices.all_changes(before.notices, ((name, _), _, new_notice) => {
     new_notice is some(notice)
       and customers.get(name) is some(terms)
-      and notice.issued_on == today
       and notice.increases_on - today > terms.notice_days
+      and notice.increases_on >= terms.no_increase_before
   })
 
   tx.guard_rule("a notice gives the customer's whole notice period", full_notice)
@@ -207,12 +234,13 @@ fn guard_notice_periods(before: State, after: State, edit tx: Tx) {
   // `staging.every_rise_was_announced` needs this.
   in_order = notices.all_changes(before.notices, ((name, version), _, new_notice) => {
     match (notices.get((name, version - 1)), new_notice) {
-      (some(earlier), some(notice)) => earlier.increases_on <= notice.increases_on
+      (some(earlier), some(notice)) =>
+        earlier.issued_on <= notice.issued_on and earlier.increases_on <= notice.increases_on
       else => true
     }
   })
 
-  tx.guard_rule("a customer's notice periods end in order", in_order)
+  tx.guard_rule("a customer's notice periods begin and end in order", in_order)
 
   latest = after.latest_version()
   all_are_told = if latest == before.latest_version() {
@@ -223,6 +251,10 @@ fn guard_notice_periods(before: State, after: State, edit tx: Tx) {
   }
 
   tx.guard_rule("every customer has notice of the latest sheet", all_are_told)
+
+  of_latest =
+    notices.all_changes(before.notices, ((_, version), _, _) => version == latest and latest > 0)
+  tx.guard_rule("a new notice is of the latest sheet", of_latest)
 }
 
 fn guard_quotas(state: State, edit tx: Tx) {

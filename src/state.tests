@@ -18,20 +18,28 @@ fn draft(revision: Int) -> Draft {
   Draft { title: "Rates", author: "ann", base_version: 1, revision, sheet: Frozen.of(Sheet()) }
 }
 
-// Returns what the rules say of this edit, which is "" if they allow it. It starts with one sheet,
-// a draft, a stale draft, and a customer on 7 days' notice whose last period ends in 20 days.
-fn objection(role: Int, make_edit: fn(edit State)) -> Text {
-  var before = State {}
+// This has one sheet, a draft, a stale draft, and a customer on 7 days' notice whose last notice
+// period ends in 20 days.
+fn starting_state() -> State {
+  var before = State { latest_day: today }
   before.publications.insert(1, publication())
   before.drafts.insert("d", draft(1))
   before.drafts.insert("stale", Draft { ..draft(1), base_version: 0 })
   before.customers.insert("acme", Terms { notice_days: 7 })
   before.notices.insert(("acme", 1), Notice { issued_on: today - 10, increases_on: today + 20 })
+  before
+}
 
+// Returns what the rules say of this edit, which is "" if they allow it.
+fn objection_from(before: State, role: Int, make_edit: fn(edit State)) -> Text {
   var after = copy before, tx = saved_state.fake_tx("someone", Moment.epoch() + 24h * today, role)
   make_edit(edit after)
   saved_state.run_rules(before, after, edit tx)
   if tx.broken_rule is some(broken) { "{broken.text()}" } else { "" }
+}
+
+fn objection(role: Int, make_edit: fn(edit State)) -> Text {
+  objection_from(starting_state(), role, make_edit)
 }
 
 fn publish(edit state: State, issued_on: Day, increases_on: Day) {
@@ -103,10 +111,62 @@ test "a draft can't claim a base that it didn't begin from" {
 test "a notice is dated today, lasts the whole period, and doesn't overtake an earlier one" {
   too_short = "a notice gives the customer's whole notice period"
   expect to_manager(state => publish(edit state, today, today + 20)) == ""
-  expect to_manager(state => publish(edit state, today - 1, today + 20)) == too_short
+  expect to_manager(state => publish(edit state, today - 1, today + 20))
+    == "a new sheet or notice has today's date"
   expect to_manager(state => publish(edit state, today, today + 7)) == too_short
   expect to_manager(state => publish(edit state, today, today + 8))
-    == "a customer's notice periods end in order"
+    == "a customer's notice periods begin and end in order"
+}
+
+test "nothing is dated before an earlier change" {
+  (manager, out_of_order) =
+    (access.manager_role, "sheets, terms and notices are saved in date order")
+  var ahead = starting_state()
+  ahead.latest_day = today + 1
+  expect objection_from(ahead, manager, state => publish(edit state, today, today + 20))
+    == out_of_order
+  expect objection_from(ahead, manager, state => state.customers.put("acme", Terms {
+    notice_days: 8,
+  })) == out_of_order
+
+  expect objection_from(
+    ahead,
+    manager,
+    state => state.notify("zenith", Terms { notice_days: 7 }, today),
+  ) == out_of_order
+  expect objection_from(ahead, manager, state => state.latest_day = today) == out_of_order
+  expect objection_from(ahead, manager, state => state.drafts.remove("d")) == ""
+
+  // If the date weren't recorded, the next change could be dated before this one.
+  var behind = starting_state()
+  behind.latest_day = today - 1
+  expect objection_from(behind, manager, state => publish(edit state, today, today + 20))
+    == out_of_order
+
+  expect to_publishing(2, Publication { ..publication(), published_on: today - 1 })
+    == "a new sheet or notice has today's date"
+
+  var told_ahead = starting_state()
+  told_ahead.notices.put(("acme", 1), Notice { issued_on: today + 1, increases_on: today + 20 })
+  expect objection_from(told_ahead, manager, state => publish(edit state, today, today + 20))
+    == "a customer's notice periods begin and end in order"
+}
+
+test "a notice waits out a period that has been shortened" {
+  var shortened = starting_state()
+  shortened.customers.put("acme", Terms { notice_days: 7, no_increase_before: today + 30 })
+  manager = access.manager_role
+  expect objection_from(shortened, manager, state => publish(edit state, today, today + 30)) == ""
+  expect objection_from(shortened, manager, state => publish(edit state, today, today + 29))
+    == "a notice gives the customer's whole notice period"
+}
+
+test "a notice isn't added for any sheet but the latest" {
+  notice = Notice { issued_on: today, increases_on: today + 20 }
+  for version in [0, 2] {
+    expect to_manager(state => state.notices.insert(("acme", version), notice))
+      == "a new notice is of the latest sheet"
+  }
 }
 
 test "no customer is left without notice" {
@@ -118,6 +178,7 @@ test "no customer is left without notice" {
 test "a notice period can't simply be cut" {
   expect to_manager(state => state.customers.put("acme", Terms { notice_days: 6 }))
     == "new terms never bring an increase forward"
+  expect to_manager(state => state.customers.remove("acme")) == "a customer is never removed"
 }
 
 test "a draft can't change under the same revision" {
