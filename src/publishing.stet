@@ -73,7 +73,7 @@ fn publish_draft(manager: Manager, request: Request, id: Str, approval: Approval
     }
 
     state.publications.insert(version, publication)
-    for (name, terms) in state.customers.all().to_list() { state.notify(name, terms, today) }
+    state.notify_all(today)
     state.drafts.remove(id)
     Created(view(version, publication)).respond()
   })

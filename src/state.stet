@@ -56,6 +56,34 @@ pub type State {
 
 pub State is store.Tables
 
+// What's true of the rows at all times. `State.rules` has the proof that each change keeps it so.
+pub spec fn State.is_valid(self) -> Bool {
+  latest = @publications.size()
+  (every version: Int {
+    (@publications.row(version) is not none) == (1 <= version <= latest)
+  })
+    and (every name: Text {
+      latest == 0 or @customers.row(name) is none or @notices.row((name, latest)) is not none
+    })
+    and every name: Text, version: Int {
+      if @notices.row((name, version)) is some(notice) { @is_valid_notice(name, version, notice) }
+    }
+}
+
+// A customer's notices run without a gap to the latest sheet. They're in order, and so is the next.
+spec fn State.is_valid_notice(self, name: Text, version: Int, notice: Notice) -> Bool {
+  1 <= version <= @publications.size()
+    and notice.issued_on <= @latest_day
+    and @customers.row(name) is some(terms)
+    and notice.increases_on <= max(@latest_day + terms.notice_days + 1, terms.no_increase_before)
+    and (version == @publications.size()
+      or (@notices.row((name, version + 1)) is some(next)
+        and notice.issued_on <= next.issued_on
+        and notice.increases_on <= next.increases_on))
+}
+
+pub proof fn a_new_state_is_valid() { claim State {}.is_valid() }
+
 pub const database = saved_state.Database<State>.new()
 
 pub fn State.latest_version(self) -> Int { @publications.size() }
@@ -86,6 +114,33 @@ pub fn State.notify(edit self, name: Str, terms: Terms, today: Day) {
   @notices.insert((name, @latest_version()), terms.notice(today))
 }
 
+pub fn State.notify_all(edit self, today: Day) {
+  claim identical(self, State { ..old self, notices: @notices })
+  claim every name: Text, version: Int {
+    @notices.row((name, version))
+      == if version == @latest_version() and @customers.row(name) is some(terms) {
+        terms.notice(today)
+      } else {
+        (old @notices).row((name, version))
+      }
+  }
+
+  customers = @customers.all().to_list()
+  for at, (name, terms) in customers {
+    invariant identical(self, State { ..old self, notices: @notices })
+    invariant every i in 0..at {
+      @notices.row((customers[i].0, @latest_version())) == customers[i].1.notice(today)
+    }
+
+    invariant every other: Text, version: Int {
+      (version == @latest_version() and @customers.row(other) is not none)
+        or @notices.row((other, version)) == (old @notices).row((other, version))
+    }
+
+    @notify(name, terms, today)
+  }
+}
+
 pub fn State.history(self, customer: Str) -> List<Offer> {
   @notices.all()
     .under(customer)
@@ -104,157 +159,195 @@ pub State is saved_state.Stored {
     // A new table won't compile until it's listed here.
     State { publications: _, drafts: _, keys: _, customers: _, notices: _, latest_day: _ } = after
 
-    guard_roles(before, after, edit tx)
-    guard_records(before, after, edit tx)
-    guard_publishing(before, after, edit tx)
-    guard_dates(before, after, edit tx)
-    guard_notice_periods(before, after, edit tx)
+    today = staging.day_of(tx.now)
+    is_manager = tx.role >= access.manager_role
+    same_sheets = after.publications.all_changes(before.publications, (_, _, _) => false)
+    same_drafts = after.drafts.all_changes(before.drafts, (_, _, _) => false)
+    same_keys = after.keys.all_changes(before.keys, (_, _, _) => false)
+    same_terms = after.customers.all_changes(before.customers, (_, _, _) => false)
+    same_notices = after.notices.all_changes(before.notices, (_, _, _) => false)
+
+    // Who may change each table. A proof can't tell that `tx.role` is the route's caller's.
+    tx.guard_rule("only a manager publishes", is_manager or same_sheets)
+    tx.guard_rule("only a manager issues or revokes a key", is_manager or same_keys)
+    tx.guard_rule("only a manager sets a customer's terms", is_manager or same_terms)
+    tx.guard_rule("only staff change a draft", tx.role >= access.analyst_role or same_drafts)
+
+    // What someone has read can't be replaced behind their back.
+    sheets_are_fixed = after.publications.all_old_rows(before.publications, _ => false)
+    kept_sheets = tx.keeps_rule("a published sheet never changes", sheets_are_fixed)
+    proved require kept_sheets
+
+    notices_are_fixed = after.notices.all_old_rows(before.notices, _ => false)
+    kept_notices = tx.keeps_rule("a notice never changes", notices_are_fixed)
+    proved require kept_notices
+
+    kept_customers = tx.keeps_rule("a customer is never removed", customers_stay(before, after))
+    proved require kept_customers
+
+    kept_revision =
+      tx.keeps_rule("an edit gives a draft a new revision", revision_moves(before, after))
+    proved require kept_revision
+
+    // A review compares one revision of a draft with its base, so that's the step to take.
+    kept_review = tx.keeps_rule(
+      "what's published is the revision that was reviewed",
+      is_as_reviewed(before, after),
+    )
+    proved require kept_review
+
+    kept_turn = tx.keeps_rule(
+      "a sheet comes next after the one that its draft began from",
+      follows_base(before, after),
+    )
+    proved require kept_turn
+
+    kept_base = tx.keeps_rule(
+      "a draft begins as the latest sheet, and keeps that base",
+      base_is_true(before, after),
+    )
+    proved require kept_base
+
+    // A change that's dated before an earlier one would rewrite past prices.
+    is_dated = before.latest_day <= today and after.latest_day == today
+    needs_no_date =
+      after.latest_day == before.latest_day and same_sheets and same_terms and same_notices
+    kept_order =
+      tx.keeps_rule("sheets, terms and notices are saved in date order", is_dated or needs_no_date)
+    proved require kept_order
+
+    kept_date =
+      tx.keeps_rule("a new sheet or notice has today's date", has_date(before, after, today))
+    proved require kept_date
+
+    // Each customer's notice period.
+    kept_period = tx.keeps_rule(
+      "a notice gives the customer's whole notice period",
+      gives_full_notice(before, after, today),
+    )
+    proved require kept_period
+
+    kept_promise = tx.keeps_rule(
+      "new terms never bring an increase forward",
+      terms_keep_promise(before, after, today),
+    )
+    proved require kept_promise
+
+    kept_latest =
+      tx.keeps_rule("a new notice is of the latest sheet", notices_are_of_latest(before, after))
+    proved require kept_latest
+
+    // These two depend on the rows that were saved earlier.
+    in_order = notices_are_in_order(before, after)
+    tx.guard_rule("a customer's notice periods begin and end in order", in_order)
+    are_told = all_are_told(before, after)
+    tx.guard_rule("every customer has notice of the latest sheet", are_told)
+
+    if not tx.skips_proof {
+      proved require if before.is_valid() { after.is_valid() }
+      proved require if before.is_valid() { in_order }
+      proved require if before.is_valid() { are_told }
+    }
+
     guard_quotas(after, edit tx)
   }
 }
 
-fn guard_roles(before: State, after: State, edit tx: Tx) {
-  State { publications, drafts, keys, customers, .. } = after
-  is_manager = tx.role >= access.manager_role
-
-  published_by_manager = publications.all_changes(before.publications, (_, _, _) => is_manager)
-  tx.guard_rule("only a manager publishes", published_by_manager)
-
-  keys_by_manager = keys.all_changes(before.keys, (_, _, _) => is_manager)
-  tx.guard_rule("only a manager issues or revokes a key", keys_by_manager)
-
-  terms_by_manager = customers.all_changes(before.customers, (_, _, _) => is_manager)
-  tx.guard_rule("only a manager sets a customer's terms", terms_by_manager)
-
-  drafts_by_staff = drafts.all_changes(before.drafts, (_, _, _) => tx.role >= access.analyst_role)
-  tx.guard_rule("only staff change a draft", drafts_by_staff)
+// Otherwise, adding them again would be a way round their notice period.
+fn customers_stay(before: State, after: State) -> Bool {
+  after.customers.all_changes(before.customers, (_, _, terms) => terms is not none)
 }
 
-// What someone has read can't be replaced behind their back.
-fn guard_records(before: State, after: State, edit tx: Tx) {
-  State { publications, drafts, customers, notices, .. } = after
-
-  sheets_are_fixed = publications.all_old_rows(before.publications, _ => false)
-  tx.guard_rule("a published sheet never changes", sheets_are_fixed)
-
-  notices_are_fixed = notices.all_old_rows(before.notices, _ => false)
-  tx.guard_rule("a notice never changes", notices_are_fixed)
-
-  // Otherwise, adding them again would be a way round their notice period.
-  customers_stay = customers.all_changes(before.customers, (_, _, terms) => terms is not none)
-  tx.guard_rule("a customer is never removed", customers_stay)
-
-  revision_moves = drafts.all_changes(before.drafts, (_, old_draft, new_draft) => {
+fn revision_moves(before: State, after: State) -> Bool {
+  after.drafts.all_changes(before.drafts, (_, old_draft, new_draft) => {
     match (old_draft, new_draft) {
       (some(was), some(now)) => now.revision > was.revision
       else => true
     }
   })
-
-  tx.guard_rule("an edit gives a draft a new revision", revision_moves)
 }
 
-// A review compares one revision of a draft with its base, so that has to be the step that's taken.
-fn guard_publishing(before: State, after: State, edit tx: Tx) {
-  State { publications, drafts, .. } = after
-  latest = before.latest_version()
-
-  as_reviewed = publications.all_changes(before.publications, (_, _, new_publication) => {
+fn is_as_reviewed(before: State, after: State) -> Bool {
+  after.publications.all_changes(before.publications, (_, _, new_publication) => {
     new_publication is some(publication)
       and publication.approved is some(approved)
       and before.drafts.get(approved.draft_id) is some(draft)
       and draft.revision == approved.revision
       and draft.sheet == publication.sheet
   })
+}
 
-  tx.guard_rule("what's published is the revision that was reviewed", as_reviewed)
-
-  follows_base = publications.all_changes(before.publications, (version, _, new_publication) => {
+fn follows_base(before: State, after: State) -> Bool {
+  latest = before.latest_version()
+  after.publications.all_changes(before.publications, (version, _, new_publication) => {
     version == latest + 1
       and new_publication?.approved is some(approved)
       and before.drafts.get(approved.draft_id)?.base_version == latest
   })
+}
 
-  tx.guard_rule("a sheet comes next after the one that its draft began from", follows_base)
-
-  base_is_true = drafts.all_changes(before.drafts, (_, old_draft, new_draft) => {
+fn base_is_true(before: State, after: State) -> Bool {
+  latest = before.latest_version()
+  after.drafts.all_changes(before.drafts, (_, old_draft, new_draft) => {
     match (old_draft, new_draft) {
       (none, some(now)) => now.base_version == latest and now.sheet == before.sheet(latest)
       (some(was), some(now)) => now.base_version == was.base_version
       (_, none) => true
     }
   })
-
-  tx.guard_rule("a draft begins as the latest sheet, and keeps that base", base_is_true)
 }
 
-// A change that's dated before an earlier one would rewrite past prices.
-fn guard_dates(before: State, after: State, edit tx: Tx) {
-  State { publications, customers, notices, latest_day, .. } = after
-  today = staging.day_of(tx.now)
-
-  is_dated = before.latest_day <= today and latest_day == today
-  needs_no_date = latest_day == before.latest_day
-    and publications.all_changes(before.publications, (_, _, _) => false)
-    and customers.all_changes(before.customers, (_, _, _) => false)
-    and notices.all_changes(before.notices, (_, _, _) => false)
-  tx.guard_rule("sheets, terms and notices are saved in date order", is_dated or needs_no_date)
-
-  published_today = publications.all_new_values(
-    before.publications,
-    publication => publication.published_on,
-    day => day == today,
-  )
-  issued_today =
-    notices.all_new_values(before.notices, notice => notice.issued_on, day => day == today)
-  tx.guard_rule("a new sheet or notice has today's date", published_today and issued_today)
+fn has_date(before: State, after: State, today: Day) -> Bool {
+  after.publications.all_new_values(before.publications, it => it.published_on, day => day == today)
+    and after.notices.all_new_values(before.notices, it => it.issued_on, day => day == today)
 }
 
-fn guard_notice_periods(before: State, after: State, edit tx: Tx) {
-  State { customers, notices, .. } = after
-  today = staging.day_of(tx.now)
-  full_notice = notices.all_changes(before.notices, ((name, _), _, new_notice) => {
+fn gives_full_notice(before: State, after: State, today: Day) -> Bool {
+  after.notices.all_changes(before.notices, ((name, _), _, new_notice) => {
     new_notice is some(notice)
-      and customers.get(name) is some(terms)
+      and after.customers.get(name) is some(terms)
       and notice.increases_on - today > terms.notice_days
       and notice.increases_on >= terms.no_increase_before
   })
+}
 
-  tx.guard_rule("a notice gives the customer's whole notice period", full_notice)
-
-  keeps_promise = customers.all_changes(before.customers, (_, old_terms, new_terms) => {
+fn terms_keep_promise(before: State, after: State, today: Day) -> Bool {
+  after.customers.all_changes(before.customers, (_, old_terms, new_terms) => {
     match (old_terms, new_terms) {
       (some(was), some(now)) => now.notice(today).increases_on >= was.notice(today).increases_on
       else => true
     }
   })
+}
 
-  tx.guard_rule("new terms never bring an increase forward", keeps_promise)
-
-  // `staging.every_rise_was_announced` needs this.
-  in_order = notices.all_changes(before.notices, ((name, version), _, new_notice) => {
-    match (notices.get((name, version - 1)), new_notice) {
+// `staging.every_rise_was_announced` needs this.
+fn notices_are_in_order(before: State, after: State) -> Bool {
+  after.notices.all_changes(before.notices, ((name, version), _, new_notice) => {
+    match (after.notices.get((name, version - 1)), new_notice) {
       (some(earlier), some(notice)) =>
         earlier.issued_on <= notice.issued_on and earlier.increases_on <= notice.increases_on
       else => true
     }
   })
+}
 
-  tx.guard_rule("a customer's notice periods begin and end in order", in_order)
-
+fn all_are_told(before: State, after: State) -> Bool {
+  State { customers, notices, .. } = after
   latest = after.latest_version()
-  all_are_told = if latest == before.latest_version() {
+  if latest == before.latest_version() {
     latest == 0
       or customers.all_changes(before.customers, (name, _, _) => notices.has((name, latest)))
   } else {
     customers.all().keys().all(name => notices.has((name, latest)))
   }
+}
 
-  tx.guard_rule("every customer has notice of the latest sheet", all_are_told)
-
-  of_latest =
-    notices.all_changes(before.notices, ((_, version), _, _) => version == latest and latest > 0)
-  tx.guard_rule("a new notice is of the latest sheet", of_latest)
+fn notices_are_of_latest(before: State, after: State) -> Bool {
+  latest = after.latest_version()
+  after.notices.all_changes(
+    before.notices,
+    ((_, version), _, _) => version == latest and latest > 0,
+  )
 }
 
 fn guard_quotas(state: State, edit tx: Tx) {
