@@ -5,9 +5,10 @@ import time
 import server/http { Request }
 import server/verbs { Verbs }
 import ./access { Reader }
+import ./billing
 import ./sheets { Rate }
 import ./staging
-import ./state { database }
+import ./state { database, State }
 import ./wire { DigitsText }
 
 pub fn add_routes(edit router: http.Router<Text>) {
@@ -17,15 +18,23 @@ pub fn add_routes(edit router: http.Router<Text>) {
 data Question { number: DigitsText, date: time.Date? }
 Question is http.Query { null_is_none = false }
 
-data Answer { number: Text, date: time.Date, rate: Rate? }
-Answer is Json { writes_null = true }
+pub data Answer { number: Text, date: time.Date, rate: Rate? }
+pub Answer is Json { writes_null = true }
 
 fn look_up(reader: Reader, request: Request, question: Question) -> Answer {
   date = question.date else time.date(Clock.now())
-  database.read(request, state => {
-    if not state.customers.has(reader.customer) { fail error.not_found() }
-    history = state.history(reader.customer)
-    rate = staging.rate_on(history, wire.digits(question.number), date.day_number())
-    Answer { number: question.number, date, rate }
-  })
+  database.read(request, state => answer(state, reader.customer, question.number, date))
+}
+
+pub fn answer(state: State, customer: Str, number: DigitsText, date: time.Date) -> Answer {
+  claim succeeds == state.customers.has(customer)
+  claim if succeeds {
+    result.number == number
+      and result.date == date
+      and result.rate == billing.charge(state, customer, wire.digits(number), date.day_number())
+  }
+
+  if not state.customers.has(customer) { fail error.not_found() }
+  rate = staging.rate_on(state.history(customer), wire.digits(number), date.day_number())
+  Answer { number, date, rate }
 }

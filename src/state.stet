@@ -3,6 +3,7 @@ import error
 import server/saved_state { Tx }
 import server/store
 import ./access { KeyRole }
+import ./billing
 import ./sheets { Sheet }
 import ./staging { Day, Notice, Offer, Terms }
 
@@ -71,7 +72,7 @@ pub spec fn State.is_valid(self) -> Bool {
 }
 
 // A customer's notices run without a gap to the latest sheet. They're in order, and so is the next.
-spec fn State.is_valid_notice(self, name: Text, version: Int, notice: Notice) -> Bool {
+spec fn State.is_valid_notice(self, name: Str, version: Int, notice: Notice) -> Bool {
   1 <= version <= @publications.size()
     and notice.issued_on <= @latest_day
     and @customers.row(name) is some(terms)
@@ -141,11 +142,19 @@ pub fn State.notify_all(edit self, today: Day) {
   }
 }
 
+// This asks for each version in turn, since a proof doesn't know the order of a walk's rows.
 pub fn State.history(self, customer: Str) -> List<Offer> {
-  @notices.all()
-    .under(customer)
-    .to_list()
-    .map((((_, version), notice)) => Offer { sheet: @sheet(version), notice })
+  claim identical(result, billing.offers(self, customer, @latest_version()))
+
+  var offers = List<Offer>()
+  for version in 1..@latest_version() + 1 {
+    invariant identical(offers, billing.offers(self, customer, version - 1))
+
+    notice = @notices.get((customer, version)) else continue
+    offers.push(Offer { sheet: @sheet(version), notice })
+  }
+
+  offers
 }
 
 pub State is saved_state.Stored {

@@ -19,6 +19,9 @@ fn parse_digits(text: Str) -> Digits? {
 }
 
 pub fn digits(text: DigitsText) -> Digits {
+  claim text == "{result}"
+
+  proof one_decimal(text.bytes)
   parse_digits(text) else panic("its type says that it parses")
 }
 
