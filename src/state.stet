@@ -52,7 +52,7 @@ pub type State {
   pub keys: store.Table<Text, ApiKey, store.InMemory, KeyIndexes> = store.Table(),  // by id
   pub customers: store.Table<Text, Terms> = store.Table(),  // by name
   pub notices: store.Table<(Text, Int), Notice> = store.Table(),  // by customer and version
-  latest_day: Day = 0,  // the last that `date_change` returned
+  pub readonly latest_day: Day = 0,  // the last that `date_change` returned
 }
 
 pub State is store.Tables
@@ -256,6 +256,9 @@ pub State is saved_state.Stored {
       proved require if before.is_valid() { after.is_valid() }
       proved require if before.is_valid() { in_order }
       proved require if before.is_valid() { are_told }
+      proved require every since: Day {
+        if before.is_valid() and since <= today { billing.follows(before, after, since) }
+      }
     }
 
     guard_quotas(after, edit tx)
