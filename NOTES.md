@@ -23,6 +23,7 @@ SPEC.md doesn't settle these. Each has the answer that the program gives today.
 - A prefix is redundant if the nearest shorter one has the same rate. It's only removed when an analyst prunes the draft.
 - A decrease covers the whole UTC day on which it's published. Undoing one is an increase, even on the same day.
 - A notice's `old_rate` and `new_rate` are those of the two published sheets. While an earlier increase is pending, the customer may pay less than either.
+- So a change's rates are ceilings: `old_rate` until `effective_on`, and `new_rate` until the next notice's period ends. If 10 is due to rise to 20, a "decrease" from 20 to 15 is dated that day, but the customer pays 10 until the rise's date, and then 15.
 - A lookup for a future date goes by what has been published so far.
 - A new customer starts on the latest sheet at once, even if others are still in its notice period, and has no rates for earlier days. Their first notice starts from the empty sheet, which is version 0.
 - A request that gives a prefix twice, or removes one that the draft doesn't list, is refused as a whole.

@@ -1,5 +1,5 @@
 // What the stored rows charge each customer, and what no run of changes can do to that.
-import ./sheets { costs_more, Digits, price, Rate }
+import ./sheets { costs_more, Digits, price, Rate, Sheet }
 import ./staging { billed, Day, Notice, Offer }
 import ./state { State }
 
@@ -111,5 +111,176 @@ proof fn compare_up_to(
 
   if version > 0 {
     compare_up_to(before, after, today, name, number, day, version - 1)
+  }
+}
+
+// Version 0 is the empty sheet.
+pub spec fn sheet_at(state: State, version: Int) -> Sheet {
+  if version != 0 and state.publications.row(version) is some(publication) {
+    publication.sheet.value
+  } else {
+    Sheet()
+  }
+}
+
+pub spec fn listed(state: State, version: Int, number: Digits) -> Rate? {
+  price(sheet_at(state, version), number)
+}
+
+// A customer's first notice starts from the empty sheet, whenever they joined.
+pub spec fn version_before(state: State, name: Str, version: Int) -> Int {
+  if state.notices.row((name, version - 1)) is none { 0 } else { version - 1 }
+}
+
+// One number's part in a notice.
+pub spec data Announced { number: Digits, old_rate: Rate?, new_rate: Rate?, effective_on: Int }
+
+// What a customer can rely on when they read a change, whichever other notices overlap it.
+pub spec fn is_borne_out(
+  state: State,
+  name: Str,
+  version: Int,
+  change: Announced,
+  day: Day,
+) -> Bool {
+  notice = state.notices.row((name, version)) else return false
+  if day < notice.issued_on { return true }
+  paid = charge(state, name, change.number, day)
+  (earlier, next) = (state.notices.row((name, version - 1)), state.notices.row((name, version + 1)))
+
+  // Until its date, they pay no more than the old rate.
+  if day < change.effective_on and costs_more(paid, than: change.old_rate) { return false }
+
+  // They pay no more than the new rate, until the next notice's period ends.
+  if next is some(later) and day >= later.increases_on { return true }
+  if costs_more(paid, than: change.new_rate) { return false }
+
+  // From its date they pay just the new rate, unless another notice overlaps this one on that day.
+  overlaps = (earlier is some(pending) and day < pending.increases_on)
+    or (next is some(issued) and day >= issued.issued_on)
+  day < change.effective_on or overlaps or paid == change.new_rate
+}
+
+pub proof fn notices_are_borne_out(
+  state: State,
+  name: Text,
+  version: Int,
+  change: Announced,
+  day: Day,
+) {
+  require state.is_valid()
+  require change.old_rate == listed(state, version_before(state, name, version), change.number)
+  require change.new_rate == listed(state, version, change.number)
+  require state.notices.row((name, version)) is some(notice)
+    and change.effective_on
+      == if costs_more(change.new_rate, than: change.old_rate) {
+        notice.increases_on
+      } else {
+        notice.issued_on
+      }
+
+  claim is_borne_out(state, name, version, change, day)
+
+  prove if state.notices.row((name, version - 1)) is some(earlier) and day >= earlier.issued_on {
+    not costs_more(
+      billed(offers(state, name, version - 1), change.number, day),
+      than: change.old_rate,
+    )
+  }
+
+  later_sheets_only_lower(state, name, version, state.publications.size(), change.number, day)
+  none_before_joining(state, name, version - 1)
+}
+
+proof fn later_sheets_only_lower(
+  state: State,
+  name: Text,
+  version: Int,
+  last: Int,
+  number: Digits,
+  day: Day,
+) {
+  require state.is_valid(), state.notices.row((name, version)) is not none
+  require version <= last <= state.publications.size()
+
+  spec next = state.notices.row((name, version + 1))
+  spec was = billed(offers(state, name, version), number, day)
+  spec now = billed(offers(state, name, last), number, day)
+  claim state.notices.row((name, last)) is some(newest)
+    and if last > version {
+      next is some(notice)
+        and notice.issued_on <= newest.issued_on
+        and notice.increases_on <= newest.increases_on
+    }
+
+  claim if next is some(notice) and day < notice.increases_on { not costs_more(now, than: was) }
+  claim if next is some(notice) and day < notice.issued_on { now == was }
+
+  if last > version {
+    later_sheets_only_lower(state, name, version, last - 1, number, day)
+  }
+}
+
+proof fn none_before_joining(state: State, name: Text, version: Int) {
+  require state.is_valid(), version <= state.publications.size()
+  claim if state.notices.row((name, version)) is none { offers(state, name, version).size == 0 }
+
+  if version > 0 { none_before_joining(state, name, version - 1) }
+}
+
+// Whether this notice raised the number's price from `today`, to at least what's `paid`.
+spec fn announces(
+  state: State,
+  name: Str,
+  version: Int,
+  number: Digits,
+  today: Day,
+  paid: Rate?,
+) -> Bool {
+  new_rate = listed(state, version, number)
+  state.notices.row((name, version))?.increases_on == today
+    and costs_more(new_rate, than: listed(state, version_before(state, name, version), number))
+    and not costs_more(paid, than: new_rate)
+}
+
+// If a number costs more than it did yesterday, one of the customer's notices said that it would.
+pub proof fn every_rise_is_in_a_notice(
+  state: State,
+  name: Text,
+  number: Digits,
+  yesterday: Day,
+  today: Day,
+) {
+  require state.is_valid(), today == yesterday + 1
+
+  spec paid = charge(state, name, number, today)
+  claim if costs_more(paid, than: charge(state, name, number, yesterday)) {
+    any version in 1..=state.publications.size() {
+      announces(state, name, version, number, today, paid)
+    }
+  }
+
+  find_announcement(state, name, number, yesterday, today, paid, state.publications.size())
+}
+
+proof fn find_announcement(
+  state: State,
+  name: Text,
+  number: Digits,
+  yesterday: Day,
+  today: Day,
+  paid: Rate?,
+  last: Int,
+) {
+  require state.is_valid(), today == yesterday + 1, last <= state.publications.size()
+  claim if costs_more(paid, than: billed(offers(state, name, last), number, yesterday))
+      and not costs_more(paid, than: billed(offers(state, name, last), number, today)) {
+    any version in 1..=last { announces(state, name, version, number, today, paid) }
+  }
+
+  none_before_joining(state, name, last)
+  if last > 0 {
+    find_announcement(state, name, number, yesterday, today, paid, last - 1)
+    none_before_joining(state, name, last - 1)
   }
 }

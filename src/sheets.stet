@@ -26,6 +26,8 @@ pub proof fn starts_with_reads_as_written(number: Digits, prefix: Digits) {
 
 // What the sheet charges for a number. It's none if the number can't be called.
 pub spec fn price(sheet: Sheet, number: Digits) -> Rate? {
+  claim if sheet.is_empty() { result is none }
+
   if sheet.has(number) {
     sheet[number]
   } else if number >= 10 {

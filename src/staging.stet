@@ -39,11 +39,6 @@ pub fn Terms.with_notice_days(self, notice_days: NoticeDays, today: Day) -> Term
   Terms { notice_days, no_increase_before: @notice(today).increases_on }
 }
 
-// The date that a notice gives for one change of price.
-pub fn Notice.effective_on(self, old_rate: Rate?, new_rate: Rate?) -> Int {
-  if costs_more(new_rate, than: old_rate) { @increases_on } else { @issued_on }
-}
-
 // A sheet, as one customer was told of it. Their history lists these, oldest first.
 pub data Offer { sheet: Frozen<Sheet>, notice: Notice }
 

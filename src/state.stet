@@ -91,6 +91,8 @@ pub fn State.latest_version(self) -> Int { @publications.size() }
 
 // Version 0 is the empty sheet, which comes before the first that's published.
 pub fn State.sheet(self, version: Int) -> Frozen<Sheet> {
+  claim identical(result.value, billing.sheet_at(self, version))
+
   if version == 0 { return Frozen.of(Sheet()) }
   (@publications.get(version) else panic("a published sheet is never removed")).sheet
 }
@@ -332,7 +334,6 @@ fn terms_keep_promise(before: State, after: State, today: Day) -> Bool {
   })
 }
 
-// `staging.every_rise_was_announced` needs this.
 fn notices_are_in_order(before: State, after: State) -> Bool {
   after.notices.all_changes(before.notices, ((name, version), _, new_notice) => {
     match (after.notices.get((name, version - 1)), new_notice) {

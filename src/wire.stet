@@ -195,6 +195,7 @@ fn describe(prefix: Digits, except: [Digits], change: PriceChange) -> ChangeView
 
 pub fn describe_changes(before: Sheet, after: Sheet) -> List<ChangeView> {
   claim every number: Digits { are_the_changes(result, before, after, number) }
+  claim every view in result { view.kind.fits(view.old_rate, view.new_rate) }
 
   changes = ranges.compare(before, after)
   exceptions = ranges.exceptions(before, after)
