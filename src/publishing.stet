@@ -3,10 +3,13 @@ import error
 import json { Json }
 import time
 import server/http { Created, Reply, Request, Response }
+import server/saved_state { Tx }
 import server/verbs { Verbs }
 import ./access { Analyst, Manager }
+import ./billing
 import ./paging { Page, Wanted }
-import ./state { Approved, database, Publication }
+import ./staging
+import ./state { Approved, database, Publication, State }
 import ./wire { SheetBody }
 
 pub fn add_routes(edit router: http.Router<Text>) {
@@ -41,42 +44,71 @@ fn view(version: Int, publication: Publication) -> PublicationView {
 
 fn publish_draft(manager: Manager, request: Request, id: Str, approval: Approval) -> Response {
   database.write(request, manager.caller, (state, tx) => {
-    draft = error.found(state.drafts.get(id))
-    if draft.revision != approval.revision {
-      fail error.conflict(
-        "that isn't the draft's revision, so review it again",
-        code: "draft_changed",
-      )
-    }
-
-    // It would silently undo whatever was published after it was begun.
-    if draft.base_version != state.latest_version() {
-      fail error.conflict(
-        "another sheet was published after this draft was begun",
-        code: "stale_draft",
-      )
-    }
-
-    if draft.sheet == state.sheet(draft.base_version) {
-      fail error.conflict("the draft has no edits", code: "no_edits")
-    }
-
-    today = state.date_change(tx)
-    version = state.latest_version() + 1
-    publication = Publication {
-      title: draft.title,
-      author: draft.author,
-      published_by: tx.user_id,
-      published_on: today,
-      sheet: draft.sheet,
-      approved: Approved { draft_id: id, revision: approval.revision },
-    }
-
-    state.publications.insert(version, publication)
-    state.notify_all(today)
-    state.drafts.remove(id)
-    Created(view(version, publication)).respond()
+    Created(publish_revision(edit state, tx, id, approval.revision)).respond()
   })
+}
+
+fn publish_revision(edit state: State, tx: Tx, id: Str, reviewed: Int) -> PublicationView {
+  spec was = old state
+  spec next = was.latest_version() + 1
+  spec day = staging.day_of(tx.now)
+
+  // A draft is refused for these reasons, and for no other.
+  claim succeeds
+    == (was.drafts.row(id) is some(stored)
+      and stored.revision == reviewed
+      and stored.base_version == next - 1
+      and stored.sheet.value != billing.sheet_at(was, next - 1)
+      and was.latest_day <= day)
+
+  claim if succeeds and was.drafts.row(id) is some(stored) {
+    state.latest_version() == next and identical(billing.sheet_at(state, next), stored.sheet.value)
+  }
+
+  // Each customer's notice is as long as their terms say, and no longer.
+  claim if succeeds {
+    every name: Text {
+      if was.customers.row(name) is some(terms) {
+        state.notices.row((name, next)) == terms.notice(day)
+      }
+    }
+  }
+
+  draft = error.found(state.drafts.get(id))
+  if draft.revision != reviewed {
+    fail error.conflict(
+      "that isn't the draft's revision, so review it again",
+      code: "draft_changed",
+    )
+  }
+
+  // It would silently undo whatever was published after it was begun.
+  if draft.base_version != state.latest_version() {
+    fail error.conflict(
+      "another sheet was published after this draft was begun",
+      code: "stale_draft",
+    )
+  }
+
+  if draft.sheet == state.sheet(draft.base_version) {
+    fail error.conflict("the draft has no edits", code: "no_edits")
+  }
+
+  today = state.date_change(tx)
+  version = state.latest_version() + 1
+  publication = Publication {
+    title: draft.title,
+    author: draft.author,
+    published_by: tx.user_id,
+    published_on: today,
+    sheet: draft.sheet,
+    approved: Approved { draft_id: id, revision: reviewed },
+  }
+
+  state.publications.insert(version, publication)
+  state.notify_all(today)
+  state.drafts.remove(id)
+  view(version, publication)
 }
 
 fn list(_: Analyst, request: Request, wanted: Wanted) -> Page<PublicationView> {

@@ -4,9 +4,10 @@ import json { Json }
 import server/http { Request }
 import server/verbs { Verbs }
 import ./access { Analyst }
+import ./billing { sheet_at }
 import ./ranges
-import ./sheets
-import ./state { database }
+import ./sheets { Digits }
+import ./state { database, State }
 import ./wire { ChangeView, EditsBody }
 
 pub fn add_routes(edit router: http.Router<Text>) {
@@ -32,23 +33,40 @@ data Review is Json {
 }
 
 fn review(_: Analyst, request: Request, id: Str) -> Review {
-  database.read(request, state => {
-    draft = error.found(state.drafts.get(id))
-    base = state.sheet(draft.base_version)
-    changes = wire.describe_changes(base, draft.sheet)
-    Review {
-      base_version: draft.base_version,
-      revision: draft.revision,
-      summary: Summary {
-        increases: changes.count(change => change.kind is :increase),
-        hidden_increases: changes.count(change => change.hidden),
-        decreases: changes.count(change => change.kind is :decrease),
-        withdrawn: changes.count(change => change.kind is :withdrawn),
-        new_destinations: changes.count(change => change.kind is :new_destination),
-        redundant_prefixes: draft.sheet.size - sheets.without_redundant(draft.sheet).size,
-      },
-      edits: EditsBody.between(base, draft.sheet),
-      changes,
-    }
-  })
+  database.read(request, state => review_of(state, id))
+}
+
+fn review_of(state: State, id: Str) -> Review {
+  claim succeeds == state.drafts.has(id)
+  claim if succeeds and state.drafts.row(id) is some(stored) {
+    result.revision == stored.revision
+      and result.base_version == stored.base_version
+      and result.edits.leads(sheet_at(state, stored.base_version), stored.sheet)
+      and every number: Digits {
+        wire.are_the_changes(
+          result.changes,
+          sheet_at(state, stored.base_version),
+          stored.sheet,
+          number,
+        )
+      }
+  }
+
+  draft = error.found(state.drafts.get(id))
+  base = state.sheet(draft.base_version)
+  changes = wire.describe_changes(base, draft.sheet)
+  Review {
+    base_version: draft.base_version,
+    revision: draft.revision,
+    summary: Summary {
+      increases: changes.count(change => change.kind is :increase),
+      hidden_increases: changes.count(change => change.hidden),
+      decreases: changes.count(change => change.kind is :decrease),
+      withdrawn: changes.count(change => change.kind is :withdrawn),
+      new_destinations: changes.count(change => change.kind is :new_destination),
+      redundant_prefixes: draft.sheet.size - sheets.without_redundant(draft.sheet).size,
+    },
+    edits: EditsBody.between(base, draft.sheet),
+    changes,
+  }
 }
