@@ -49,6 +49,9 @@ pub Reader is verbs.Caller<Text> {
   may_write = false
 
   fn admit(take by: SignedIn<Text>, given: OfCustomer, edit _tx: verbs.NoDatabase) -> Reader {
+    claim succeeds == (by.role >= analyst_role or by.id == "customer:{given.customer}")
+    claim if succeeds { result.customer == given.customer }
+
     // Another customer gets 404, so they can't tell which names are in use.
     if by.role < analyst_role and by.id != caller_id(:customer, given.customer) {
       fail error.not_found()

@@ -7,7 +7,7 @@ import server/verbs { Verbs }
 import ./access { Analyst, Manager, Reader }
 import ./paging { Page, Wanted }
 import ./staging { Day, NoticeDays, Terms }
-import ./state { database, Name }
+import ./state { database, Name, State }
 
 pub fn add_routes(edit router: http.Router<Text>) {
   router.write("POST /customers", create)
@@ -20,7 +20,7 @@ data NewCustomer is Json { name: Name, notice_days: NoticeDays }
 data NewTerms is Json { notice_days: NoticeDays }
 
 // `earliest_increase_on` is when a sheet that's published today could raise their prices.
-data CustomerView is Json { name: Text, notice_days: Int, earliest_increase_on: Date }
+pub data CustomerView is Json { name: Text, notice_days: Int, earliest_increase_on: Date }
 
 fn view(name: Str, terms: Terms, today: Day) -> CustomerView {
   CustomerView {
@@ -51,8 +51,11 @@ fn list(_: Analyst, request: Request, wanted: Wanted) -> Page<CustomerView> {
 }
 
 fn show(reader: Reader) -> CustomerView {
-  terms = error.found(database.state().customers.get(reader.customer))
-  view(reader.customer, terms, staging.day_of(Clock.now()))
+  terms_view(database.state(), reader.customer, staging.day_of(Clock.now()))
+}
+
+pub fn terms_view(state: State, customer: Str, today: Day) -> CustomerView {
+  view(customer, error.found(state.customers.get(customer)), today)
 }
 
 fn change_terms(manager: Manager, request: Request, customer: Str, new: NewTerms) -> Response {

@@ -11,11 +11,29 @@ import ./drafts
 import ./keys
 import ./lookup
 import ./notices
+import ./privacy
 import ./publishing
 import ./review
 import ./state { database }
 
+spec fn is_for_manager_or_reader(route: Str) -> Bool {
+  route == "GET /keys"
+    or route == "GET /customers/:customer"
+    or route == "GET /customers/:customer/rate"
+    or route == "GET /customers/:customer/notices"
+    or route == "GET /customers/:customer/notices/:version"
+    or route == "GET /customers/:customer/notices/:version/sheet"
+}
+
 fn add_routes(edit router: http.Router<Text>) {
+  // A `Reader` can't write, so these are the only routes that can take one. Each that does needs
+  // its proof in privacy.stet.
+  claim before http.Router.adds(_, route, _) {
+    route.entry is :staff
+      or route.text == "GET /healthz"
+      or (route.entry is :credential and (route.writes or is_for_manager_or_reader(route.text)))
+  }
+
   customers.add_routes(edit router)
   drafts.add_routes(edit router)
   keys.add_routes(edit router)

@@ -56,12 +56,31 @@ spec fn DatedChange.announced(self, number: Digits) -> Announced {
 }
 
 fn list(reader: Reader, request: Request, wanted: Wanted) -> Page<Heading> {
-  database.read(request, state => {
-    if not state.customers.has(reader.customer) { fail error.not_found() }
-    rows = state.notices.all().under(reader.customer)
-    page = rows.page(wanted.from, wanted.limit, ((_, version), notice) => heading(version, notice))
-    Page { items: page.items, next: page.next }
-  })
+  database.read(request, state => headings(state, reader.customer, wanted))
+}
+
+pub fn headings(state: State, customer: Str, wanted: Wanted) -> Page<Heading> {
+  claim succeeds == state.customers.has(customer)
+  claim if succeeds {
+    every item in result.items {
+      state.notices.row((customer, item.version)) is some(own) and item.shows(own)
+    }
+  }
+
+  if not state.customers.has(customer) { fail error.not_found() }
+  rows = state.notices.all().under(customer)
+  page = rows.page(wanted.from, wanted.limit, ((_, version), notice) => (version, notice))
+  Page { items: headings_of(page.items), next: page.next }
+}
+
+// This isn't a `map`, since a proof of one needs `heading` to take dates after the year 9999.
+fn headings_of(rows: [(Int, Notice)]) -> List<Heading> {
+  claim result.size == rows.size
+  claim every at, item in result { item.version == rows[at].0 and item.shows(rows[at].1) }
+
+  var items = List<Heading>()
+  for (version, notice) in rows { items.push(heading(version, notice)) }
+  items
 }
 
 fn show(reader: Reader, request: Request, version: Int) -> NoticeView {
