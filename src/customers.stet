@@ -55,6 +55,15 @@ fn show(reader: Reader) -> CustomerView {
 }
 
 pub fn terms_view(state: State, customer: Str, today: Day) -> CustomerView {
+  claim succeeds == state.customers.has(customer)
+
+  // `billing.no_change_raises_a_price_early` covers each day before the date that's shown.
+  claim if succeeds and state.customers.row(customer) is some(terms) {
+    result.notice_days == terms.notice_days
+      and result.earliest_increase_on.day_number()
+        == max(today + terms.notice_days + 1, terms.no_increase_before)
+  }
+
   view(customer, error.found(state.customers.get(customer)), today)
 }
 

@@ -6,7 +6,12 @@ import ./sheets { costs_more, Digits, price, Rate, rate_for, Sheet }
 // A date in UTC, as a number of days.
 pub type Day = time.DayNumber
 
-pub fn day_of(moment: Moment) -> Day { time.date(moment).day_number() }
+pub fn day_of(moment: Moment) -> Day {
+  // The routes and the rules both call this, so only this claim would notice a mistake in it.
+  claim if Day.of(moment.ms().floor_div(86_400_000)) is some(whole_days) { result == whole_days }
+
+  time.date(moment).day_number()
+}
 
 pub type NoticeDays = Int where 0 <= it <= 3_650
 
