@@ -12,6 +12,14 @@ pub spec fn offers(state: State, name: Str, version: Int) -> [Offer] {
   earlier + [Offer { sheet: publication.sheet, notice }]
 }
 
+pub proof fn no_offers_between(state: State, name: Str, from: Int, to: Int) {
+  require 0 <= from <= to
+  require every version in from + 1..=to { state.notices.row((name, version)) is none }
+  claim identical(offers(state, name, to), offers(state, name, from))
+
+  if from < to { no_offers_between(state, name, from, to - 1) }
+}
+
 // What a customer pays for a number on a day. The lookup is proved to give this.
 pub spec fn charge(state: State, name: Str, number: Digits, day: Day) -> Rate? {
   billed(offers(state, name, state.publications.size()), number, day)

@@ -144,18 +144,40 @@ pub fn State.notify_all(edit self, today: Day) {
   }
 }
 
-// This asks for each version in turn, since a proof doesn't know the order of a walk's rows.
 pub fn State.history(self, customer: Str) -> List<Offer> {
   claim identical(result, billing.offers(self, customer, @latest_version()))
 
-  var offers = List<Offer>()
-  for version in 1..@latest_version() + 1 {
-    invariant identical(offers, billing.offers(self, customer, version - 1))
+  rows = @notices.all().under(customer).to_list()
+  versions = rows.map((((_, version), _)) => version)
 
-    notice = @notices.get((customer, version)) else continue
+  // A proof doesn't know the order of a walk's rows, so this tests it.
+  if not versions.is_sorted()
+      or versions.any(version => version < 1 or version > @latest_version()) {
+    panic("a customer's notices are of published sheets, in order")
+  }
+
+  prove every i in 0..rows.size { @notices.row((customer, versions[i])) == rows[i].1 }
+  prove every version: Int {
+    if @notices.row((customer, version)) is not none { versions.has(version) }
+  }
+
+  var offers = List<Offer>()
+  for at, ((_, version), notice) in rows {
+    invariant identical(
+      offers,
+      billing.offers(self, customer, if at == 0 { 0 } else { versions[at - 1] }),
+    )
+
+    proof billing.no_offers_between(
+      self,
+      customer,
+      if at == 0 { 0 } else { versions[at - 1] },
+      version - 1,
+    )
     offers.push(Offer { sheet: @sheet(version), notice })
   }
 
+  proof billing.no_offers_between(self, customer, versions.last() else 0, @latest_version())
   offers
 }
 
