@@ -189,13 +189,6 @@ pub proof fn notices_are_borne_out(
 
   claim is_borne_out(state, name, version, change, day)
 
-  prove if state.notices.row((name, version - 1)) is some(earlier) and day >= earlier.issued_on {
-    not costs_more(
-      billed(offers(state, name, version - 1), change.number, day),
-      than: change.old_rate,
-    )
-  }
-
   later_sheets_only_lower(state, name, version, state.publications.size(), change.number, day)
   none_before_joining(state, name, version - 1)
 }
@@ -289,6 +282,5 @@ proof fn find_announcement(
   none_before_joining(state, name, last)
   if last > 0 {
     find_announcement(state, name, number, yesterday, today, paid, last - 1)
-    none_before_joining(state, name, last - 1)
   }
 }

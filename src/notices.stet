@@ -145,8 +145,6 @@ pub fn notice_view(state: State, customer: Str, version: Int) -> NoticeView {
       }
     }
   } by {
-    prove wire.are_the_changes(changes, before, after, number)
-    prove dated.change.value.is_true_of(before, after, number)
     billing.notices_are_borne_out(state, customer, version, dated.announced(number), day)
   }
 

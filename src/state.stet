@@ -129,12 +129,7 @@ pub fn State.notify_all(edit self, today: Day) {
   }
 
   customers = @customers.all().to_list()
-  for at, (name, terms) in customers {
-    invariant identical(self, State { ..old self, notices: @notices })
-    invariant every i in 0..at {
-      @notices.row((customers[i].0, @latest_version())) == customers[i].1.notice(today)
-    }
-
+  for (name, terms) in customers {
     invariant every other: Text, version: Int {
       (version == @latest_version() and @customers.row(other) is not none)
         or @notices.row((other, version)) == (old @notices).row((other, version))
