@@ -70,17 +70,42 @@ Each of the `changes` is about the numbers that start with `prefix` and with non
 A sheet can list 250,000 prefixes, and there can be 100 drafts and 10,000 customers. Every published sheet stays in memory, at about 10 MB for the largest. The largest notice is 100 MB of JSON, and takes about 2 seconds.
 
 ## How sure it is
-**Proved,** for every sheet and number:
-- A number is priced by the longest listed prefix that it starts with.
-- Publishing a sheet raises no price for a customer until their notice period has ended, whatever was edited. Several sheets in a row raise none until one of their periods has ended. Changing the period doesn't bring `earliest_increase_on` forward.
-- If a number costs more than it did yesterday, one of the customer's sheets raised its price with today as the date. This takes their notice periods to end in order, which is checked on every write.
-- A sheet changes no earlier day's price, and its decreases apply from its first day. From the end of its notice period, a customer pays exactly its prices, until there's a newer sheet.
-- Comparing two sheets finds every number whose price changes, with its old and new price. Each increase is either a higher rate on a row that both sheets list, or flagged as hidden.
+### Proved
+**Prices,** after any run of requests, including ones that add customers or change their terms:
+- A number is priced by the longest listed prefix that it starts with. A lookup gives what the customer's stored sheets and notices charge.
+- Nothing that's done from today on raises a customer's price for a day before the `earliest_increase_on` that they're shown today. Nothing changes an earlier day's price.
+- A sheet's decreases apply from the day that it's published. From the end of its notice period, a customer pays exactly its prices, until there's a newer sheet.
+- If a number costs more than it did yesterday, one of the customer's notices raised it to at least that price, with today as the date.
+- After a change of notice period, a sheet waits for the new period, and for the old one to pass from the day of the change. It waits no longer.
+
+**Notices and reviews:**
+- Each number whose price differs between the two sheets is covered by exactly one of the `changes`, going by its `prefix` and `except`, and no other number is. That change has the right rates, `kind`, `cause` and `hidden`.
+- An increase or a withdrawal is `effective_on` the end of the notice period, and any other change on the day of issue.
+- From the day of issue, the lookup charges at most a change's `old_rate` until that date, and at most its `new_rate` until the next notice's period ends. From that date it charges exactly `new_rate`, once the previous notice's period has ended and until the next notice is issued.
+- The `edits` are exactly the rows that differ, and applying such edits to the previous sheet gives exactly the new one.
 - Removing redundant prefixes changes no price, and leaves none that's redundant.
-- Applying the edits between two sheets to the first gives exactly the second.
 
-Those proofs are about the pricing functions. Loading a customer's sheets for them and writing their answers as JSON are only tested, and that includes each change's `except` and `effective_on`.
+**Stored data,** for every route. These are checked on every write too:
+- A published sheet is the draft at the revision that's recorded as approved, and that draft began as the latest sheet. Every edit gives a draft a new revision.
+- Published sheets and notices never change, and a customer is never removed.
+- Every customer has notice of the latest sheet, with their whole notice period. A notice is dated the day that it's saved, and a customer's notices begin and end in order.
 
-**Checked on every write:** only a manager publishes, issues keys or sets terms. Published sheets and notices never change. Every customer gets notice of each sheet, with their whole notice period.
+**Publishing:** a review shows the draft's own revision and base. That revision is published unless the draft is gone, changed, stale or unedited, or the clock is behind. The store may still refuse to save it, as when the disk is full.
 
-**Only tested:** that a customer sees nothing of another's and no draft, that only the reviewed revision is published, and that a crash or a race never leaves a sheet half published.
+**Privacy:** the routes about a customer admit only that customer and staff. What they reply or refuse doesn't depend on a draft, a key, or another customer's terms or notices. The list of notices is the one exception: it's proved to hold only the customer's own, but that other customers' notices don't affect its paging is only tested.
+
+### Where the proofs stop
+- They're about the functions that each handler calls. Signing in, reading the request, passing on the right customer, revision and date, and writing the JSON are only tested.
+- "Today" is the server's date. A clock that's set back is only noticed if it's before the last day on which a sheet or a customer was saved.
+- They start from an empty store, and take the store's own code on trust. Nothing checks the rows that were saved by an earlier release, or changed by hand.
+- They say nothing of a call that panics, or of how long a reply takes.
+
+### Checked as it runs
+- On every write: only a manager publishes, issues keys or sets terms, only staff change a draft, and the quotas hold.
+- On every lookup: the store gives a customer's notices in order of version.
+
+### Only tested
+- The staff's routes refuse a customer. A test also runs the server with and without another customer, their new terms or a draft, and compares all that a customer is sent.
+- Uploading, editing and pruning save the sheet that was asked for, and a review's `summary` has the right counts.
+- A crash or a race never leaves a sheet half published.
+- Notices and lookups agree with a plain model over HTTP, as customers join and change their terms, and after a power cut.
