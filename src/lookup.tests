@@ -60,3 +60,20 @@ test "a clock that's set back can't cut a notice period short" {
     expect publish(draft).status() == 201
   })
 }
+
+test "removing a prefix and adding it back at a higher rate doesn't get round the notice period" {
+  // The withdrawal is due on March 9, so the last of these is that very day.
+  (days_later, last_cheap_day, first_dear_day) =
+    each((0, "03-08", "03-09"), (7, "03-15", "03-16"), (8, "03-16", "03-17"))
+  with_server(() => {
+    acme = new_customer("acme", 7)
+    publish_edits(set("44", "0.01"))
+    publish_edits(`{"remove":["44"]}`)
+    move_clock(day * days_later)
+    publish_edits(set("44", "5"))
+
+    expect acme.get("/customers/acme/notices/3").text_at("increases_on") == "2027-{first_dear_day}"
+    expect rate(acme, "4420", "2027-{last_cheap_day}") == "0.010000"
+    expect rate(acme, "4420", "2027-{first_dear_day}") == "5.000000"
+  })
+}
