@@ -264,6 +264,30 @@ pub proof fn every_rise_is_in_a_notice(
   find_announcement(state, name, number, yesterday, today, paid, state.publications.size())
 }
 
+// A rate that goes up is one that the customer has known of for a whole notice period. This
+// compares amounts, and not by `costs_more`, since being told of a withdrawal isn't notice of a
+// rate.
+pub proof fn a_higher_rate_had_full_notice(
+  state: State,
+  name: Text,
+  number: Digits,
+  yesterday: Day,
+  today: Day,
+) {
+  require state.is_valid(), today == yesterday + 1
+  claim if charge(state, name, number, yesterday) is some(was)
+      and charge(state, name, number, today) is some(now)
+      and now > was {
+    any version in 1..=state.publications.size() {
+      state.notices.row((name, version))?.increases_on == today
+        and listed(state, version, number) is some(told)
+        and now <= told
+    }
+  }
+
+  every_rise_is_in_a_notice(state, name, number, yesterday, today)
+}
+
 proof fn find_announcement(
   state: State,
   name: Text,

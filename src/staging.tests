@@ -76,3 +76,26 @@ test "a customer pays the lowest price of any sheet that was current during thei
     }
   }
 }
+
+type Amount = Int where 1 <= it <= 4
+
+test "a rate only goes up to one that the customer has known of for their whole notice period" (
+  notice_days: FewDays,
+  steps: [(FewDays, Amount?); 5],
+) {
+  var history = List<Offer>(), told = List<(Int, Rate)>(), today = 0
+  for (gap, amount) in steps {
+    today += gap
+    rate = amount.map(units => Rate.units(units))
+    history.push(Offer { ..offer(today, rate), notice: Terms { notice_days }.notice(today) })
+    if rate is some(listed) { told.push((today, listed)) }
+  }
+
+  for day in 1..today + 6 {
+    was = rate_on(history, 4420, day - 1) else continue
+    now = rate_on(history, 4420, day) else continue
+    if now > was {
+      expect told.any(((told_on, rate)) => told_on + notice_days + 1 == day and now <= rate)
+    }
+  }
+}
