@@ -5,6 +5,7 @@ SPEC.md doesn't settle these. Each has the answer that the program gives today.
 - **Do customers have different prices?** No. There's one series of sheets, and only the notice period differs.
 - **When does a notice period end?** Dates are in UTC, and the day of publication doesn't count. With 7 days' notice, a sheet published at any time on March 1 raises prices on March 9. With 0 days, it raises them on March 2.
 - **Is it an increase when a number is left with no rate at all?** It waits for the notice period as one does, since losing a destination hurts at least as much. A number's first rate applies at once.
+- **What if a withdrawn number is priced again?** If that's by the day that the withdrawal is due, the withdrawal is called off, and a higher rate waits for its own notice period. Once the customer has gone a whole day with no rate for it, it's a new destination, and any rate applies at once.
 - **Which is "the previous sheet" while an earlier increase is still pending?** The one that was last published. The earlier notice keeps its date, and until then the customer pays the lowest price of the sheets involved.
 - **Can a notice period be changed?** Yes, by a manager, and notices that were already issued keep their dates. A longer period applies to the next sheet. After a change to a shorter one, no increase comes until the old period has passed, counted from the day of the change. So a period that's entered too long can't be taken back at once.
 

@@ -75,13 +75,13 @@ A sheet can list 250,000 prefixes, and there can be 100 drafts and 10,000 custom
 - A number is priced by the longest listed prefix that it starts with. A lookup gives what the customer's stored sheets and notices charge.
 - Nothing that's done from today on raises a customer's price for a day before the `earliest_increase_on` that they're shown today. Nothing changes an earlier day's price.
 - A sheet's decreases apply from the day that it's published. From the end of its notice period, a customer pays exactly its prices, until there's a newer sheet.
-- If a number costs more than it did yesterday, one of the customer's notices raised it to at least that price, with today as the date.
+- If a number's rate is higher than it was yesterday, a notice whose period ends today gave it at least that rate. Notice of a withdrawal doesn't count. If it has lost its rate, such a notice withdrew it.
 - After a change of notice period, a sheet waits for the new period, and for the old one to pass from the day of the change. It waits no longer.
 
 **Notices and reviews:**
 - Each number whose price differs between the two sheets is covered by exactly one of the `changes`, going by its `prefix` and `except`, and no other number is. That change has the right rates, `kind`, `cause` and `hidden`.
 - An increase or a withdrawal is `effective_on` the end of the notice period, and any other change on the day of issue.
-- From the day of issue, the lookup charges at most a change's `old_rate` until that date, and at most its `new_rate` until the next notice's period ends. From that date it charges exactly `new_rate`, once the previous notice's period has ended and until the next notice is issued.
+- From the day of issue, the lookup charges at most a change's `old_rate` until that date, and at most its `new_rate` until the next notice's period ends. From that date it charges exactly `new_rate`, once the previous notice's period has ended and until the next notice is issued. A number that's priced again after a withdrawal may stay cheaper until this notice's own period ends.
 - The `edits` are exactly the rows that differ, and applying such edits to the previous sheet gives exactly the new one.
 - Removing redundant prefixes changes no price, and leaves none that's redundant.
 

@@ -1,6 +1,6 @@
 // What the stored rows charge each customer, and what no run of changes can do to that.
 import ./sheets { costs_more, Digits, price, Rate, Sheet }
-import ./staging { billed, Day, Notice, Offer }
+import ./staging { billed, billed_with, Day, Notice, Offer }
 import ./state { State }
 
 // The sheets that a customer has been told of, up to this version.
@@ -119,6 +119,63 @@ proof fn compare_up_to(
 
   if version > 0 {
     compare_up_to(before, after, today, name, number, day, version - 1)
+    one_more_notice(after, name, version, number, day)
+    same_up_to(before, after, today, name, number, day, version, day)
+  }
+}
+
+// The notices of the sheets that had been published still charge the same, unless the customer is
+// new.
+proof fn same_up_to(
+  before: State,
+  after: State,
+  today: Day,
+  name: Text,
+  number: Digits,
+  day: Day,
+  version: Int,
+  withdrawn_by: Int,
+) {
+  require before.is_valid(), follows(before, after, today)
+  claim if version <= before.publications.size()
+      and (day < today or before.customers.row(name) is not none) {
+    billed_with(offers(after, name, version), number, day, withdrawn_by)
+      == billed_with(offers(before, name, version), number, day, withdrawn_by)
+  }
+
+  if version > 0 {
+    same_up_to(before, after, today, name, number, day, version - 1, withdrawn_by)
+    if before.notices.row((name, version)) is some(notice) {
+      same_up_to(
+        before,
+        after,
+        today,
+        name,
+        number,
+        day,
+        version - 1,
+        min(withdrawn_by, notice.issued_on - 1),
+      )
+    }
+  }
+}
+
+// What a notice does to the price that the customer would have paid without it.
+proof fn one_more_notice(state: State, name: Text, version: Int, number: Digits, day: Day) {
+  require version >= 1
+
+  spec notice = state.notices.row((name, version))
+  spec was = billed(offers(state, name, version - 1), number, day)
+  spec now = billed(offers(state, name, version), number, day)
+  claim if notice is some(told) and day >= told.issued_on {
+    day >= told.increases_on or not costs_more(now, than: was)
+  } else {
+    now == was
+  }
+
+  if notice is some(told) and state.publications.row(version) is some(publication) {
+    offer = Offer { sheet: publication.sheet, notice: told }
+    staging.a_sheet_takes_effect(offers(state, name, version - 1), offer, number, day)
   }
 }
 
@@ -166,7 +223,20 @@ pub spec fn is_borne_out(
   // From its date they pay just the new rate, unless another notice overlaps this one on that day.
   overlaps = (earlier is some(pending) and day < pending.increases_on)
     or (next is some(issued) and day >= issued.issued_on)
-  day < change.effective_on or overlaps or paid == change.new_rate
+
+  // A new rate that may have called off a withdrawal has its own notice period to wait for.
+  may_wait = change.old_rate is none
+    and earlier is some(withdrawal)
+    and notice.issued_on <= withdrawal.increases_on
+    and day < notice.increases_on
+    and was_ever_priced(state, name, version - 1, change.number)
+  day < change.effective_on or overlaps or may_wait or paid == change.new_rate
+}
+
+spec fn was_ever_priced(state: State, name: Str, last: Int, number: Digits) -> Bool {
+  any version in 1..=last {
+    state.notices.row((name, version)) is not none and listed(state, version, number) is not none
+  }
 }
 
 pub proof fn notices_are_borne_out(
@@ -191,6 +261,26 @@ pub proof fn notices_are_borne_out(
 
   later_sheets_only_lower(state, name, version, state.publications.size(), change.number, day)
   none_before_joining(state, name, version - 1)
+  one_more_notice(state, name, version, change.number, day)
+  if state.notices.row((name, version)) is some(own) {
+    none_until_priced(state, name, version - 1, change.number, day, min(day, own.issued_on - 1))
+  }
+}
+
+proof fn none_until_priced(
+  state: State,
+  name: Text,
+  last: Int,
+  number: Digits,
+  day: Day,
+  withdrawn_by: Int,
+) {
+  claim was_ever_priced(state, name, last, number)
+    or billed_with(offers(state, name, last), number, day, withdrawn_by) is none
+
+  if last > 0 {
+    none_until_priced(state, name, last - 1, number, day, withdrawn_by)
+  }
 }
 
 proof fn later_sheets_only_lower(
@@ -219,6 +309,7 @@ proof fn later_sheets_only_lower(
 
   if last > version {
     later_sheets_only_lower(state, name, version, last - 1, number, day)
+    one_more_notice(state, name, last, number, day)
   }
 }
 
@@ -229,7 +320,8 @@ proof fn none_before_joining(state: State, name: Text, version: Int) {
   if version > 0 { none_before_joining(state, name, version - 1) }
 }
 
-// Whether this notice raised the number's price from `today`, to at least what's `paid`.
+// Whether this notice's period ends `today`, and it told of what's `paid`: a rate that's at least
+// as high, or the withdrawal.
 spec fn announces(
   state: State,
   name: Str,
@@ -240,7 +332,8 @@ spec fn announces(
 ) -> Bool {
   new_rate = listed(state, version, number)
   state.notices.row((name, version))?.increases_on == today
-    and costs_more(new_rate, than: listed(state, version_before(state, name, version), number))
+    and staging.can_raise(listed(state, version_before(state, name, version), number), new_rate)
+    and (paid is none) == (new_rate is none)
     and not costs_more(paid, than: new_rate)
 }
 
@@ -261,7 +354,7 @@ pub proof fn every_rise_is_in_a_notice(
     }
   }
 
-  find_announcement(state, name, number, yesterday, today, paid, state.publications.size())
+  find_announcement(state, name, number, yesterday, today, paid, state.publications.size(), today)
 }
 
 // A rate that goes up is one that the customer has known of for a whole notice period. This
@@ -296,15 +389,33 @@ proof fn find_announcement(
   today: Day,
   paid: Rate?,
   last: Int,
+  withdrawn_by: Int,
 ) {
   require state.is_valid(), today == yesterday + 1, last <= state.publications.size()
-  claim if costs_more(paid, than: billed(offers(state, name, last), number, yesterday))
-      and not costs_more(paid, than: billed(offers(state, name, last), number, today)) {
+  require withdrawn_by <= today
+
+  spec history = offers(state, name, last)
+  spec was = billed_with(history, number, yesterday, min(withdrawn_by, yesterday))
+  spec now = billed_with(history, number, today, withdrawn_by)
+  claim if costs_more(paid, than: was)
+      and not costs_more(paid, than: now)
+      and (paid is none) == (now is none and withdrawn_by == today) {
     any version in 1..=last { announces(state, name, version, number, today, paid) }
   }
 
   none_before_joining(state, name, last)
-  if last > 0 {
-    find_announcement(state, name, number, yesterday, today, paid, last - 1)
+  if last > 0 and state.notices.row((name, last)) is some(notice) {
+    none_before_joining(state, name, last - 1)
+    find_announcement(state, name, number, yesterday, today, paid, last - 1, withdrawn_by)
+    find_announcement(
+      state,
+      name,
+      number,
+      yesterday,
+      today,
+      paid,
+      last - 1,
+      min(withdrawn_by, notice.issued_on - 1),
+    )
   }
 }

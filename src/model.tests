@@ -32,11 +32,21 @@ fn Account.tell(edit self, version: Int, sheet: Sheet, today: Int) {
   @told.push(Told { version, sheet, issued_on: today, increases_on: @earliest_increase(today) })
 }
 
+// Whether this sheet leaves the number with no rate, and another has priced it in time.
+fn Account.is_called_off(self, told: Told, number: Digits) -> Bool {
+  model_price(told.sheet, number) is none and @told.any(later => {
+    later.version > told.version
+      and later.issued_on <= told.increases_on
+      and model_price(later.sheet, number) is not none
+  })
+}
+
 // A sheet's price is on offer from its first day, until a later sheet's notice period has ended.
 fn Account.pays(self, number: Digits, on: Int) -> Rate? {
   var prices = List<Rate>()
   for at, told in @told {
-    is_replaced = @told[at + 1..].any(later => later.increases_on <= on)
+    is_replaced =
+      @told[at + 1..].any(later => later.increases_on <= on and not @is_called_off(later, number))
     if told.issued_on <= on and not is_replaced and model_price(told.sheet, number) is some(price) {
       prices.push(price)
     }

@@ -21,20 +21,29 @@ pub fn model_price(sheet: Sheet, number: Digits) -> Rate? {
 }
 
 // The lowest price of any sheet that was the latest on `day`, or in the `notice_days` before it.
-// `published` has each sheet with its day, oldest first.
+// `published` has each sheet with its day, oldest first. A sheet that leaves the number with no
+// rate is ignored if another has priced it by the day that its notice ends.
 pub fn model_rate_on(
   published: [(Int, Sheet)],
   notice_days: Int,
   number: Digits,
   day: Int,
 ) -> Rate? {
+  known = published
+    .filter(((from, _)) => from <= day)
+    .map(((from, sheet)) => (from, model_price(sheet, number)))
+
+  var counted = List<(Int, Rate?)>()
+  for at, (from, rate) in known {
+    is_called_off = rate is none
+      and known[at + 1..].any(((on, later)) => later is not none and on <= from + notice_days + 1)
+    if not is_called_off { counted.push((from, rate)) }
+  }
+
   var prices = List<Rate>()
-  for at, (from, sheet) in published {
-    is_long_gone =
-      published.get(at + 1) is some((replaced_on, _)) and replaced_on < day - notice_days
-    if from <= day and not is_long_gone and model_price(sheet, number) is some(rate) {
-      prices.push(rate)
-    }
+  for at, (_, rate) in counted {
+    is_long_gone = counted.get(at + 1) is some((replaced_on, _)) and replaced_on < day - notice_days
+    if not is_long_gone and rate is some(listed) { prices.push(listed) }
   }
 
   prices.min()

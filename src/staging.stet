@@ -51,33 +51,67 @@ fn cheaper(one: Rate?, other: Rate?) -> Rate? {
   if costs_more(one, than: other) { other } else { one }
 }
 
-// What a customer pays. While the newest sheet is in its notice period, it can only lower the
-// price that they'd have paid without it.
+// What a customer pays.
 pub spec fn billed(history: [Offer], number: Digits, day: Day) -> Rate? {
+  billed_with(history, number, day, withdrawn_by: day)
+}
+
+// While the newest sheet is in its notice period, it can only lower the price that they'd have paid
+// without it. If it prices the number, it also calls off a withdrawal that hadn't begun by the day
+// before, or removing a prefix and adding it back would raise its price early. So a withdrawal only
+// counts if it had begun by `withdrawn_by`.
+pub spec fn billed_with(history: [Offer], number: Digits, day: Day, withdrawn_by: Int) -> Rate? {
   newest = history.last() else return none
-  without_it = billed(history[..history.size - 1], number, day)
-  if day < newest.notice.issued_on {
-    without_it
-  } else if day < newest.notice.increases_on {
-    cheaper(without_it, price(newest.sheet, number))
+  (earlier, rate) = (history[..history.size - 1], price(newest.sheet, number))
+  if day < newest.notice.issued_on or (rate is none and withdrawn_by < newest.notice.increases_on) {
+    billed_with(earlier, number, day, withdrawn_by)
+  } else if rate is not none and day < newest.notice.increases_on {
+    cheaper(billed_with(earlier, number, day, min(withdrawn_by, newest.notice.issued_on - 1)), rate)
   } else {
-    price(newest.sheet, number)
+    rate
   }
 }
 
 pub fn rate_on(history: [Offer], number: Digits, day: Day) -> Rate? {
   claim result == billed(history, number, day)
 
-  var lowest: Rate? = none
+  var lowest: Rate? = none, withdrawn_by: Int = day
   for at, offer in reverse history {
-    invariant billed(history, number, day) == cheaper(billed(history[..at], number, day), lowest)
+    invariant billed(history, number, day)
+      == cheaper(billed_with(history[..at], number, day, withdrawn_by), lowest)
 
     if day < offer.notice.issued_on { continue }
-    lowest = cheaper(rate_for(offer.sheet, number), lowest)
-    if day >= offer.notice.increases_on { break }
+    if rate_for(offer.sheet, number) is some(rate) {
+      lowest = cheaper(rate, lowest)
+      if day >= offer.notice.increases_on { break }
+      withdrawn_by = min(withdrawn_by, offer.notice.issued_on - 1)
+    } else if withdrawn_by >= offer.notice.increases_on {
+      break
+    }
   }
 
   lowest
+}
+
+// Calling off a withdrawal never raises a price.
+proof fn calling_off_only_lowers(
+  history: [Offer],
+  number: Digits,
+  day: Day,
+  sooner: Int,
+  later: Int,
+) {
+  require sooner <= later
+
+  spec was = billed_with(history, number, day, later)
+  claim not costs_more(billed_with(history, number, day, sooner), than: was)
+
+  if history.last() is some(newest) {
+    earlier = history[..history.size - 1]
+    eve = newest.notice.issued_on - 1
+    calling_off_only_lowers(earlier, number, day, sooner, later)
+    calling_off_only_lowers(earlier, number, day, min(sooner, eve), min(later, eve))
+  }
 }
 
 pub proof fn publishing_raises_nothing_early(
@@ -93,6 +127,8 @@ pub proof fn publishing_raises_nothing_early(
     billed(history + [Offer { sheet, notice: terms.notice(today) }], number, day),
     than: billed(history, number, day),
   )
+
+  a_sheet_takes_effect(history, Offer { sheet, notice: terms.notice(today) }, number, day)
 }
 
 // However many sheets follow the first `known`, and whatever is in them, they raise no price
@@ -104,31 +140,78 @@ pub proof fn no_rise_before_notice_ends(history: [Offer], known: Size, number: D
 
   if known < history.size {
     no_rise_before_notice_ends(history[..history.size - 1], known, number, day)
+    a_sheet_takes_effect(history[..history.size - 1], history[history.size - 1], number, day)
   }
 }
 
+// Whether going from one sheet's rate to the next can raise what's paid. A number that gets a rate
+// again can, since the customer may still be on the rate from before it was withdrawn.
+pub spec fn can_raise(old_rate: Rate?, new_rate: Rate?) -> Bool {
+  costs_more(new_rate, than: old_rate) or (old_rate is none and new_rate is not none)
+}
+
 // As the customer sees it: if a number costs more than it did yesterday, then one of their
-// notices raised that number's price, and named today as the date.
+// notices raised that number's price or gave it one again, and its notice period ends today.
 pub proof fn every_rise_was_announced(
   history: [Offer],
   number: Digits,
   yesterday: Day,
   today: Day,
 ) {
-  require today == yesterday + 1
-  require every i in 1..history.size {
+  require today == yesterday + 1, end_in_order(history)
+
+  spec paid = billed(history, number, today)
+  claim if costs_more(paid, than: billed(history, number, yesterday)) {
+    any i in 1..history.size { announces(history, i, number, today) }
+  }
+
+  find_announcement(history, number, yesterday, today, paid, withdrawn_by: today)
+}
+
+spec fn end_in_order(history: [Offer]) -> Bool {
+  every i in 1..history.size {
     history[i - 1].notice.increases_on <= history[i].notice.increases_on
   }
+}
 
-  claim if costs_more(billed(history, number, today), than: billed(history, number, yesterday)) {
-    any i in 1..history.size {
-      history[i].notice.increases_on == today
-        and costs_more(price(history[i].sheet, number), than: price(history[i - 1].sheet, number))
-    }
+spec fn announces(history: [Offer], i: Int, number: Digits, today: Day) -> Bool {
+  1 <= i < history.size
+    and history[i].notice.increases_on == today
+    and can_raise(price(history[i - 1].sheet, number), price(history[i].sheet, number))
+}
+
+proof fn find_announcement(
+  history: [Offer],
+  number: Digits,
+  yesterday: Day,
+  today: Day,
+  paid: Rate?,
+  withdrawn_by: Int,
+) {
+  require today == yesterday + 1, end_in_order(history), withdrawn_by <= today
+
+  spec was = billed_with(history, number, yesterday, min(withdrawn_by, yesterday))
+  spec now = billed_with(history, number, today, withdrawn_by)
+  claim if costs_more(paid, than: was)
+      and not costs_more(paid, than: now)
+      and (paid is none) == (now is none and withdrawn_by == today) {
+    any i in 1..history.size { announces(history, i, number, today) }
   }
 
-  if history.size > 0 {
-    every_rise_was_announced(history[..history.size - 1], number, yesterday, today)
+  if history.last() is some(newest) {
+    earlier = history[..history.size - 1]
+    find_announcement(earlier, number, yesterday, today, paid, withdrawn_by)
+    find_announcement(
+      earlier,
+      number,
+      yesterday,
+      today,
+      paid,
+      min(withdrawn_by, newest.notice.issued_on - 1),
+    )
+    prove every i in 1..earlier.size {
+      announces(earlier, i, number, today) == announces(history, i, number, today)
+    }
   }
 }
 
@@ -143,8 +226,15 @@ pub proof fn a_sheet_takes_effect(history: [Offer], offer: Offer, number: Digits
     not costs_more(billed(history + [offer], number, day), than: price(offer.sheet, number))
   }
 
+  // Increases wait.
+  claim if day < offer.notice.increases_on {
+    not costs_more(billed(history + [offer], number, day), than: billed(history, number, day))
+  }
+
   // Increases do come.
   claim if day >= offer.notice.increases_on {
     billed(history + [offer], number, day) == price(offer.sheet, number)
   }
+
+  calling_off_only_lowers(history, number, day, min(day, offer.notice.issued_on - 1), day)
 }

@@ -25,6 +25,16 @@ test "a withdrawal waits as an increase does" {
   expect rates([offer(0, 10), offer(10, none)], [17, 18]) == ["10", "none"]
 }
 
+test "a number that's priced again by the day of its withdrawal keeps its rate until the new one's" {
+  days: List<Day> = [17, 18, 25, 26]
+  expect rates([offer(0, 10), offer(10, none), offer(18, 50)], days) == ["10", "10", "10", "50"]
+  expect rates([offer(0, 10), offer(10, none), offer(18, 5)], days) == ["10", "5", "5", "5"]
+}
+
+test "a number that has gone a whole day without a rate is a new destination" {
+  expect rates([offer(0, 10), offer(10, none), offer(19, 50)], [17, 18, 19]) == ["10", "none", "50"]
+}
+
 test "a second increase has its own notice period" {
   history = [offer(0, 10), offer(10, 20), offer(13, 30)]
   expect rates(history, [17, 18, 20, 21]) == ["10", "20", "20", "30"]
