@@ -77,3 +77,19 @@ test "removing a prefix and adding it back at a higher rate doesn't get round th
     expect rate(acme, "4420", "2027-{first_dear_day}") == "5.000000"
   })
 }
+
+test "a clock that's set back is noticed even if only a draft has been saved since" {
+  with_server(() => {
+    acme = new_customer("acme", 7)
+    publish_edits(set("44", "1"))
+    move_clock(day * 19)
+    draft = edited_draft(manager(), set("44", "2"))
+    move_clock(day * -18)
+    refusal = publish(draft)
+    move_clock(day * 18)
+
+    expect rate(acme, "4420", "2027-03-15") == "1.000000"
+    expect refusal.text_at("error") == "clock_behind"
+    expect publish(draft).text_at("published_on") == "2027-03-20"
+  })
+}
