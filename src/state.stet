@@ -236,12 +236,17 @@ pub State is saved_state.Stored {
     )
     proved require kept_base
 
-    // A change that's dated before an earlier one would rewrite past prices.
-    is_dated = before.latest_day <= today and after.latest_day == today
-    needs_no_date =
-      after.latest_day == before.latest_day and same_sheets and same_terms and same_notices
-    kept_order =
-      tx.keeps_rule("sheets, terms and notices are saved in date order", is_dated or needs_no_date)
+    // A sheet that's dated before an earlier change would rewrite past prices.
+    kept_day = tx.keeps_rule(
+      "the latest day of any change is recorded",
+      after.latest_day == max(before.latest_day, today),
+    )
+    proved require kept_day
+
+    kept_order = tx.keeps_rule(
+      "sheets, terms and notices are saved in date order",
+      before.latest_day <= today or (same_sheets and same_terms and same_notices),
+    )
     proved require kept_order
 
     kept_date =

@@ -134,14 +134,16 @@ test "nothing is dated before an earlier change" {
     manager,
     state => state.notify("zenith", Terms { notice_days: 7 }, today),
   ) == out_of_order
-  expect objection_from(ahead, manager, state => state.latest_day = today) == out_of_order
   expect objection_from(ahead, manager, state => state.drafts.remove("d")) == ""
 
   // If the date weren't recorded, the next change could be dated before this one.
+  unrecorded = "the latest day of any change is recorded"
   var behind = starting_state()
   behind.latest_day = today - 1
   expect objection_from(behind, manager, state => publish(edit state, today, today + 20))
-    == out_of_order
+    == unrecorded
+  expect objection_from(behind, manager, state => state.drafts.remove("d")) == unrecorded
+  expect objection_from(ahead, manager, state => state.latest_day = today) == unrecorded
 
   expect to_publishing(2, Publication { ..publication(), published_on: today - 1 })
     == "a new sheet or notice has today's date"
