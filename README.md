@@ -96,7 +96,7 @@ A sheet can list 250,000 prefixes, and there can be 100 drafts and 10,000 custom
 
 ### Where the proofs stop
 - They're about the functions that each handler calls. Signing in, reading the request, passing on the right customer, revision and date, and writing the JSON are only tested.
-- "Today" is the server's date. A clock that's set back is only noticed if it's before the last day on which a sheet or a customer was saved.
+- "Today" is the server's date. A clock that's set back is only noticed if it's before the last day on which anything was saved. Reads don't count.
 - They start from an empty store, and take the store's own code on trust. Nothing checks the rows that were saved by an earlier release, or changed by hand.
 - They say nothing of a call that panics, or of how long a reply takes.
 

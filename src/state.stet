@@ -52,7 +52,7 @@ pub type State {
   pub keys: store.Table<Text, ApiKey, store.InMemory, KeyIndexes> = store.Table(),  // by id
   pub customers: store.Table<Text, Terms> = store.Table(),  // by name
   pub notices: store.Table<(Text, Int), Notice> = store.Table(),  // by customer and version
-  pub readonly latest_day: Day = 0,  // the last that `date_change` returned
+  pub readonly latest_day: Day = 0,  // the latest on which any change was saved
 }
 
 pub State is store.Tables
@@ -99,7 +99,7 @@ pub fn State.sheet(self, version: Int) -> Frozen<Sheet> {
 
 // Returns today, for a change that stores a date. If the clock has been set back, that date would
 // rewrite past prices and cut a notice period short, so this fails.
-pub fn State.date_change(edit self, tx: Tx) -> Day {
+pub fn State.date_change(self, tx: Tx) -> Day {
   today = staging.day_of(tx.now)
   if today < @latest_day {
     fail error.conflict(
@@ -108,7 +108,6 @@ pub fn State.date_change(edit self, tx: Tx) -> Day {
     )
   }
 
-  @latest_day = today
   today
 }
 
@@ -181,6 +180,11 @@ pub State is saved_state.Stored {
   fn check_caller(self, user: saved_state.AppUser, _now: Moment) {
     hash = user.key_hash else return
     if @keys.find(it => it.hash, hash) is none { fail error.new(401, code: "key_revoked") }
+  }
+
+  // The more recent this is, the less a clock can be set back before `date_change` notices.
+  fn add_to_change(_before: State, edit after: State, edit tx: Tx) {
+    after.latest_day = max(after.latest_day, staging.day_of(tx.now))
   }
 
   fn rules(before: State, after: State, edit tx: Tx) {

@@ -136,13 +136,14 @@ test "nothing is dated before an earlier change" {
   ) == out_of_order
   expect objection_from(ahead, manager, state => state.drafts.remove("d")) == ""
 
-  // If the date weren't recorded, the next change could be dated before this one.
+  // The store records the day before the rules run, so a change only breaks this by picking
+  // another.
   unrecorded = "the latest day of any change is recorded"
   var behind = starting_state()
   behind.latest_day = today - 1
-  expect objection_from(behind, manager, state => publish(edit state, today, today + 20))
-    == unrecorded
-  expect objection_from(behind, manager, state => state.drafts.remove("d")) == unrecorded
+  expect objection_from(behind, manager, state => publish(edit state, today, today + 20)) == ""
+  expect objection_from(behind, manager, state => state.drafts.remove("d")) == ""
+  expect objection_from(behind, manager, state => state.latest_day = today + 1) == unrecorded
   expect objection_from(ahead, manager, state => state.latest_day = today) == unrecorded
 
   expect to_publishing(2, Publication { ..publication(), published_on: today - 1 })
