@@ -76,6 +76,7 @@ A sheet can list 250,000 prefixes, and there can be 100 drafts and 10,000 custom
 - Nothing that's done from today on raises a customer's price for a day before the `earliest_increase_on` that they're shown today. Nothing changes an earlier day's price.
 - A sheet's decreases apply from the day that it's published. From the end of its notice period, a customer pays exactly its prices, until there's a newer sheet.
 - If a number's rate is higher than it was yesterday, a notice whose period ends today gave it at least that rate. Notice of a withdrawal doesn't count. If it has lost its rate, such a notice withdrew it.
+- A sheet that gives a number the same price as the one before, as a pruned sheet does, doesn't change what an existing customer pays for it on any day.
 - After a change of notice period, a sheet waits for the new period, and for the old one to pass from the day of the change. It waits no longer.
 
 **Notices and reviews:**

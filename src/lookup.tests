@@ -1,6 +1,7 @@
 import server/scenarios { day, move_clock, TestClient }
 import ./scenes {
-  edited_draft, manager, new_customer, publish, publish_edits, rate, set, uk_rates, with_server,
+  edited_draft, manager, new_customer, new_draft, publish, publish_edits, rate, set, uk_rates,
+  with_server,
 }
 
 with scenarios
@@ -91,5 +92,22 @@ test "a clock that's set back is noticed even if only a draft has been saved sin
     expect rate(acme, "4420", "2027-03-15") == "1.000000"
     expect refusal.text_at("error") == "clock_behind"
     expect publish(draft).text_at("published_on") == "2027-03-20"
+  })
+}
+
+test "publishing a pruned sheet changes no price, even while an increase is pending" {
+  with_server(() => {
+    acme = new_customer("acme", 7)
+    publish_edits(uk_rates)
+    publish_edits(set("447", "0.02"))
+    move_clock(day * 3)
+    draft = new_draft(manager())
+    expect manager().post("{draft}/prune", "").int_at("prefixes") == 2
+    expect publish(draft).status() == 201
+
+    notice = acme.get("/customers/acme/notices/3")
+    expect notice.json_at("edits.remove") == `["447"]` and notice.json_at("changes") == "[]"
+    expect rate(acme, "4470", "2027-03-08") == "0.010000"
+    expect rate(acme, "4470", "2027-03-09") == "0.020000"
   })
 }

@@ -238,3 +238,17 @@ pub proof fn a_sheet_takes_effect(history: [Offer], offer: Offer, number: Digits
 
   calling_off_only_lowers(history, number, day, min(day, offer.notice.issued_on - 1), day)
 }
+
+// So publishing a pruned sheet changes nobody's price on any day, whatever is pending.
+pub proof fn the_same_price_changes_nothing(
+  history: [Offer],
+  offer: Offer,
+  number: Digits,
+  day: Day,
+) {
+  require history.last() is some(previous)
+    and price(offer.sheet, number) == price(previous.sheet, number)
+    and previous.notice.issued_on <= offer.notice.issued_on
+    and previous.notice.increases_on <= offer.notice.increases_on
+  claim billed(history + [offer], number, day) == billed(history, number, day)
+}
