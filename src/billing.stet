@@ -405,7 +405,6 @@ proof fn find_announcement(
 
   none_before_joining(state, name, last)
   if last > 0 and state.notices.row((name, last)) is some(notice) {
-    none_before_joining(state, name, last - 1)
     find_announcement(state, name, number, yesterday, today, paid, last - 1, withdrawn_by)
     find_announcement(
       state,

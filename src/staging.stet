@@ -209,9 +209,6 @@ proof fn find_announcement(
       paid,
       min(withdrawn_by, newest.notice.issued_on - 1),
     )
-    prove every i in 1..earlier.size {
-      announces(earlier, i, number, today) == announces(history, i, number, today)
-    }
   }
 }
 
