@@ -1,8 +1,9 @@
 // Sends the largest sheets through each route of the built server, and checks that they're still
-// there after a kill.
+// there after a kill, and that a crowd of customers can fetch them.
 import exec
 import json { Json }
 import settings
+import tasks
 import time
 import web
 
@@ -22,6 +23,7 @@ data Summary is Json { hidden_increases: Int }
 data Review is Json { summary: Summary }
 data Notice is Json { increases_on: time.Date, edits: Edits }
 data Answer is Json { rate: Rate? }
+data Issued is Json { key: Text }
 
 // Starts the server, and waits until it says that it's ready.
 fn start() -> exec.Child {
@@ -30,7 +32,10 @@ fn start() -> exec.Child {
     output: :pipe,
     error: :inherit,
     overrides: exec.any_environment(),
-    settings: [exec.EnvVar { name: "MANAGER_TOKENS", value: "mia:{manager_token}" }],
+    settings: [
+      exec.EnvVar { name: "MANAGER_TOKENS", value: "mia:{manager_token}" },
+      exec.EnvVar { name: "STET_MEMORY", value: "2G" },
+    ],
   }
 
   :started(server) = exec.start(program, options) else panic("the server didn't start")
@@ -54,15 +59,42 @@ fn upload(api: web.Client, id: Str, sheet: Sheet) -> Int {
   response.status
 }
 
-fn main() {
+fn client(take token: Text) -> web.Client {
   url = settings.url("URL") else panic("URL isn't set")
-  var server = start()
-  api = web.Client {
-    site: web.site(url),
-    auth: web.bearer_from_secret(copy manager_token, url),
-    timeout: 60s,
-  }
+  web.Client { site: web.site(url), auth: web.bearer_from_secret(token, url), timeout: 3m }
+}
 
+// A sheet is published to every customer at once, so that's how they come for their notices.
+fn fetch_in_a_crowd(api: web.Client) {
+  crowd = List.filled_by(30, i => {
+    name = "customer-{i}"
+    _ = api.post(
+      "/customers",
+      :json(json.object().put("name", name).put("notice_days", 7).finish()),
+    )
+    wanted = json.object().put("role", "customer").put("name", name).finish()
+    (name, api.post_json<Issued>("/keys", wanted).key)
+  })
+
+  draft = new_draft(api)
+  _ = upload(api, draft, Sheet { rates: rows(first_prefix, max_prefixes, 1) })
+  _ = api.post("/drafts/{draft}/publish", :json(`{"revision":2}`))
+
+  were_served = tasks.map(crowd, ((name, key)) => {
+    reply = client(key)
+      .send("/customers/{name}/notices/3", web.Request { max_body: 256 << 20, effect: :once })
+    reply is :response(response) and response.status == 200
+  })
+
+  refused = were_served.count(was_served => not was_served)
+  if refused > 0 {
+    panic("{refused} of {crowd.size} customers didn't get their notice")
+  }
+}
+
+fn main() {
+  var server = start()
+  api = client(manager_token)
   _ = api.post("/customers", :json(`{"name":"acme","notice_days":7}`))
 
   first = new_draft(api)
@@ -100,6 +132,8 @@ fn main() {
   later =
     api.get_json<Answer>("/customers/acme/rate?number={first_prefix}&date={notice.increases_on}")
   if today.rate != 1 or later.rate != 2 { panic("the increase wasn't staged") }
+
+  fetch_in_a_crowd(api)
 
   if exec.stop(server, :term, 10s) is not :exited(0) { panic("the server didn't stop cleanly") }
 }
