@@ -5,6 +5,7 @@ import system
 import server/config
 import server/http
 import server/saved_state
+import server/slots
 import ./access
 import ./customers
 import ./drafts
@@ -15,6 +16,11 @@ import ./privacy
 import ./publishing
 import ./review
 import ./state { database }
+import ./wire
+
+// Every reply that lists a sheet's rows or changes puts them in order. Such replies have to take
+// turns, or a crowd of them would run out of memory and time together.
+claim before wire.in_dialing_order(_) inside slots.run_when_free { true }
 
 spec fn is_for_manager_or_reader(route: Str) -> Bool {
   route == "GET /keys"
