@@ -69,6 +69,8 @@ Each of the `changes` is about the numbers that start with `prefix` and with non
 
 A sheet can list 250,000 prefixes, and there can be 100 drafts and 10,000 customers. Every published sheet stays in memory, at about 10 MB for the largest. The largest notice is 100 MB of JSON, and takes about 2 seconds.
 
+Notices, reviews and sheets are built four at a time, and callers take turns. One that has waited 100 seconds gets a 503 with the code `busy`, and should ask again. Lookups and writes don't wait for these.
+
 ## How sure it is
 ### Proved
 **Prices,** after any run of requests, including ones that add customers or change their terms:
@@ -108,5 +110,6 @@ A sheet can list 250,000 prefixes, and there can be 100 drafts and 10,000 custom
 ### Only tested
 - The staff's routes refuse a customer. A test also runs the server with and without another customer, their new terms or a draft, and compares all that a customer is sent.
 - Uploading, editing and pruning save the sheet that was asked for, and a review's `summary` has the right counts.
+- Thirty customers who ask for the largest notice together all get it, from a server with 2 GB.
 - A crash or a race never leaves a sheet half published.
 - Notices and lookups agree with a plain model over HTTP, as customers join and change their terms, and after a power cut.

@@ -8,6 +8,7 @@ import ./edits
 import ./paging { Page, Wanted }
 import ./sheets { Sheet }
 import ./state { database, Draft, Title }
+import ./turns
 import ./wire { EditsBody, SheetBody }
 
 const max_prefixes = 250_000
@@ -82,7 +83,7 @@ fn discard(analyst: Analyst, request: Request, id: Str) -> Response {
 }
 
 fn show_rates(_: Analyst, request: Request, id: Str) -> SheetBody {
-  database.read(request, state => SheetBody.of(error.found(state.drafts.get(id)).sheet))
+  turns.read(request, state => SheetBody.of(error.found(state.drafts.get(id)).sheet))
 }
 
 // Saves what `revised` makes of the draft's sheet, as the draft's next revision.

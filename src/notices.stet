@@ -11,6 +11,7 @@ import ./paging { Page, Wanted }
 import ./sheets { costs_more, Digits }
 import ./staging { Day, Notice }
 import ./state { database, State }
+import ./turns
 import ./wire { ChangeView, EditsBody, SheetBody }
 
 pub fn add_routes(edit router: http.Router<Text>) {
@@ -84,7 +85,7 @@ fn headings_of(rows: [(Int, Notice)]) -> List<Heading> {
 }
 
 fn show(reader: Reader, request: Request, version: Int) -> NoticeView {
-  database.read(request, state => notice_view(state, reader.customer, version))
+  turns.read(request, state => notice_view(state, reader.customer, version))
 }
 
 pub fn notice_view(state: State, customer: Str, version: Int) -> NoticeView {
@@ -157,7 +158,7 @@ pub fn notice_view(state: State, customer: Str, version: Int) -> NoticeView {
 }
 
 fn show_sheet(reader: Reader, request: Request, version: Int) -> SheetBody {
-  database.read(request, state => sheet_body(state, reader.customer, version))
+  turns.read(request, state => sheet_body(state, reader.customer, version))
 }
 
 pub fn sheet_body(state: State, customer: Str, version: Int) -> SheetBody {

@@ -10,6 +10,7 @@ import ./billing
 import ./paging { Page, Wanted }
 import ./staging
 import ./state { Approved, database, Publication, State }
+import ./turns
 import ./wire { SheetBody }
 
 pub fn add_routes(edit router: http.Router<Text>) {
@@ -120,5 +121,5 @@ fn list(_: Analyst, request: Request, wanted: Wanted) -> Page<PublicationView> {
 }
 
 fn show_rates(_: Analyst, request: Request, version: Int) -> SheetBody {
-  database.read(request, state => SheetBody.of(error.found(state.publications.get(version)).sheet))
+  turns.read(request, state => SheetBody.of(error.found(state.publications.get(version)).sheet))
 }

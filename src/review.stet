@@ -8,6 +8,7 @@ import ./billing { sheet_at }
 import ./ranges
 import ./sheets { Digits }
 import ./state { database, State }
+import ./turns
 import ./wire { ChangeView, EditsBody }
 
 pub fn add_routes(edit router: http.Router<Text>) {
@@ -33,7 +34,7 @@ data Review is Json {
 }
 
 fn review(_: Analyst, request: Request, id: Str) -> Review {
-  database.read(request, state => review_of(state, id))
+  turns.read(request, state => review_of(state, id))
 }
 
 fn review_of(state: State, id: Str) -> Review {
