@@ -98,7 +98,7 @@ Notices, reviews and sheets are built four at a time, and callers take turns. On
 **Privacy:** the routes about a customer admit only that customer and staff. What they reply or refuse doesn't depend on a draft, a key, or another customer's terms or notices. The list of notices is the one exception: it's proved to hold only the customer's own, but that other customers' notices don't affect its paging is only tested.
 
 ### Where the proofs stop
-- They're about the functions that each handler calls. Signing in, reading the request, passing on the right customer, revision and date, and writing the JSON are only tested.
+- They're about the functions that each handler calls. The handlers for a customer's reads and for publishing are proved to pass those the customer, number, date, version, draft and revision that were asked for. Signing in, reading the request and the clock, the other handlers, and sending the result as JSON are only tested.
 - "Today" is the server's date. A clock that's set back is only noticed if it's before the last day on which anything was saved. Reads don't count.
 - They start from an empty store, and take the store's own code on trust. Nothing checks the rows that were saved by an earlier release, or changed by hand.
 - They say nothing of a call that panics, or of how long a reply takes.

@@ -51,6 +51,8 @@ fn list(_: Analyst, request: Request, wanted: Wanted) -> Page<CustomerView> {
 }
 
 fn show(reader: Reader) -> CustomerView {
+  claim before terms_view(_, customer, _) { customer == reader.customer }
+
   terms_view(database.state(), reader.customer, staging.day_of(Clock.now()))
 }
 

@@ -22,6 +22,12 @@ pub data Answer { number: Text, date: time.Date, rate: Rate? }
 pub Answer is Json { writes_null = true }
 
 fn look_up(reader: Reader, request: Request, question: Question) -> Answer {
+  claim before answer(_, customer, number, on) {
+    customer == reader.customer
+      and number == question.number
+      and (question.date is none or question.date == on)
+  }
+
   date = question.date else time.date(Clock.now())
   database.read(request, state => answer(state, reader.customer, question.number, date))
 }

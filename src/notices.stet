@@ -57,6 +57,8 @@ spec fn DatedChange.announced(self, number: Digits) -> Announced {
 }
 
 fn list(reader: Reader, request: Request, wanted: Wanted) -> Page<Heading> {
+  claim before headings(_, customer, _) { customer == reader.customer }
+
   database.read(request, state => headings(state, reader.customer, wanted))
 }
 
@@ -85,6 +87,8 @@ fn headings_of(rows: [(Int, Notice)]) -> List<Heading> {
 }
 
 fn show(reader: Reader, request: Request, version: Int) -> NoticeView {
+  claim before notice_view(_, customer, shown) { customer == reader.customer and shown == version }
+
   turns.read(request, state => notice_view(state, reader.customer, version))
 }
 
@@ -158,6 +162,8 @@ pub fn notice_view(state: State, customer: Str, version: Int) -> NoticeView {
 }
 
 fn show_sheet(reader: Reader, request: Request, version: Int) -> SheetBody {
+  claim before sheet_body(_, customer, shown) { customer == reader.customer and shown == version }
+
   turns.read(request, state => sheet_body(state, reader.customer, version))
 }
 

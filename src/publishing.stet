@@ -44,6 +44,10 @@ fn view(version: Int, publication: Publication) -> PublicationView {
 }
 
 fn publish_draft(manager: Manager, request: Request, id: Str, approval: Approval) -> Response {
+  claim before publish_revision(_, _, draft_id, reviewed) {
+    draft_id == id and reviewed == approval.revision
+  }
+
   database.write(request, manager.caller, (state, tx) => {
     Created(publish_revision(edit state, tx, id, approval.revision)).respond()
   })
