@@ -1,5 +1,8 @@
+import json
 import server/scenarios
-import ./scenes { edited_draft, manager, new_analyst, publish, uk_rates, with_server }
+import ./samples { model_price, SampleSheet }
+import ./scenes { edited_draft, manager, new_analyst, new_draft, publish, uk_rates, with_server }
+import ./sheets { Sheet }
 
 with scenarios
 
@@ -27,5 +30,43 @@ test "a review counts each kind of change" {
     expect shown.json_at("summary")
       == `{"increases":1,"hidden_increases":0,"decreases":1,"withdrawn":1,"new_destinations":1,"redundant_prefixes":1}`
     expect shown.json_at("changes.1.new_rate") == "null"
+  })
+}
+
+fn draft_of(sheet: Sheet) -> Text {
+  draft = new_draft(manager())
+  expect manager().put("{draft}/rates", json.encode(wire.SheetBody.of(sheet))).status() == 200
+  draft
+}
+
+test "a review's summary agrees with a model" (old_sample: SampleSheet, new_sample: SampleSheet) {
+  (before, after) = (old_sample.sheet(), new_sample.sheet())
+  var counts = Map<Text, Int>()
+  for prefix in Set.of(before.keys() + after.keys()) {
+    match (model_price(before, prefix), model_price(after, prefix)) {
+      (none, _) => counts.increment("new_destinations")
+      (_, none) => counts.increment("withdrawn")
+      (some(was), some(now)) => {
+        if now < was { counts.increment("decreases") }
+        if now > was { counts.increment("increases") }
+        if now > was and before.has(prefix) != after.has(prefix) {
+          counts.increment("hidden_increases")
+        }
+      }
+    }
+  }
+
+  counts["redundant_prefixes"] =
+    after.count((prefix, rate) => prefix >= 10 and model_price(after, prefix / 10) == rate)
+
+  with_server(() => {
+    if not before.is_empty() { expect publish(draft_of(before)).status() == 201 }
+    shown = manager().get("{draft_of(after)}/review")
+    for name in [
+      "increases", "hidden_increases", "decreases", "withdrawn", "new_destinations",
+      "redundant_prefixes",
+    ] {
+      expect shown.int_at("summary.{name}") == (counts.get(name) else 0)
+    }
   })
 }
