@@ -35,3 +35,18 @@ test "cutting a notice period just before publishing doesn't raise a price early
     expect rate(acme, "4420", "2027-04-01") == "2.000000"
   })
 }
+
+test "the longest notice period is kept in full, whether it's agreed at first or later" {
+  is_agreed_later = each(false, true)
+  with_server(() => {
+    acme = new_customer("acme", if is_agreed_later { 0 } else { 3_650 })
+    if is_agreed_later {
+      expect manager().patch("/customers/acme", `{"notice_days":3650}`).status() == 200
+    }
+
+    publish_edits(set("44", "1"))
+    publish_edits(set("44", "2"))
+    expect rate(acme, "4420", "2037-02-26") == "1.000000"
+    expect rate(acme, "4420", "2037-02-27") == "2.000000"
+  })
+}
