@@ -6,8 +6,11 @@ SPEC.md doesn't settle these. Each has the answer that the program gives today.
 - **When does a notice period end?** Dates are in UTC, and the day of publication doesn't count. With 7 days' notice, a sheet published at any time on March 1 raises prices on March 9. With 0 days, it raises them on March 2.
 - **Is it an increase when a number is left with no rate at all?** It waits for the notice period as one does, since losing a destination hurts at least as much. A number's first rate applies at once.
 - **What if a withdrawn number is priced again?** If that's by the day that the withdrawal is due, the withdrawal is called off, and a higher rate waits for its own notice period. Once the customer has gone a whole day with no rate for it, it's a new destination, and any rate applies at once.
+- **Should a review flag that as a hidden increase?** It doesn't. A review and a notice compare two sheets, so both call it a `new_destination`, dated that day, even for a customer who's still on the old rate.
 - **Which is "the previous sheet" while an earlier increase is still pending?** The one that was last published. The earlier notice keeps its date, and until then the customer pays the lowest price of the sheets involved.
 - **Can a notice period be changed?** Yes, by a manager, and notices that were already issued keep their dates. A longer period applies to the next sheet. After a change to a shorter one, no increase comes until the old period has passed, counted from the day of the change. So a period that's entered too long can't be taken back at once.
+- **What if the server's clock runs ahead by mistake?** If anything is saved meanwhile, even a draft, then publishing and changes to customers are refused until that date really comes. Nothing overrides this, since the server can't tell it from a clock that's set back.
+- **How long are old sheets kept?** For good, and in memory, so that any past date can be looked up. Publishing the largest sheet daily would take about 4 GB more each year.
 
 ## What must always hold
 1. No number's price rises before my notice period ends, whatever edit caused the rise.
@@ -30,6 +33,7 @@ SPEC.md doesn't settle these. Each has the answer that the program gives today.
 - A request that gives a prefix twice, or removes one that the draft doesn't list, is refused as a whole.
 - Any analyst may edit any draft, and a manager may publish their own. Publishing removes the draft.
 - A draft with no edits can't be published. Nor can one that was begun before the latest sheet, since it would undo that sheet. To carry it over, send its review's `edits` to a new draft.
+- A list whose `from` can't be read as a cursor starts at its first page.
 - A notice period is 0 to 3,650 days. A name is 1 to 64 lower-case letters, digits, hyphens or underscores.
 - A customer can't be removed, so their past rates can always be looked up. Revoking their keys ends their access.
 - If the server's date is earlier than that of a saved change, publishing and changes to customers are refused with `clock_behind` until it catches up.
