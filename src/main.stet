@@ -16,6 +16,7 @@ import ./privacy
 import ./publishing
 import ./review
 import ./state { database }
+import ./switches
 import ./wire
 
 // Every reply that lists a sheet's rows or changes puts them in order. Such replies have to take
@@ -26,6 +27,7 @@ spec fn is_for_manager_or_reader(route: Str) -> Bool {
   route == "GET /keys"
     or route == "GET /customers/:customer"
     or route == "GET /customers/:customer/rate"
+    or route == "GET /customers/:customer/deck"
     or route == "GET /customers/:customer/notices"
     or route == "GET /customers/:customer/notices/:version"
     or route == "GET /customers/:customer/notices/:version/sheet"
@@ -47,6 +49,7 @@ fn add_routes(edit router: http.Router<Text>) {
   notices.add_routes(edit router)
   publishing.add_routes(edit router)
   review.add_routes(edit router)
+  switches.add_routes(edit router)
   router.health("/healthz", () => true)
 }
 

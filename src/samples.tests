@@ -1,5 +1,6 @@
 // Small sheets whose prefixes often overlap, and a plain model of pricing that works on text.
 import ./sheets { Digits, Rate, Sheet }
+import ./staging { Notice, Offer }
 
 const prefixes: List<Digits> = [1, 4, 41, 44, 441, 447, 4471, 4479, 44790]
 
@@ -13,6 +14,30 @@ pub data SampleSheet { rows: List<(PrefixIndex, Cents)> }
 
 pub fn SampleSheet.sheet(self) -> Sheet {
   Map.of(@rows, ((index, cents)) => (prefixes[index], Rate.units(cents * 10_000)))
+}
+
+type Gap = Int where 0 <= it <= 3
+type Wait = Int where 1 <= it <= 5
+
+// Each sheet comes some days after the last, and has its own wait, as when a customer's terms
+// change.
+pub data SampleHistory { sheets: [(Gap, Wait, SampleSheet); 7] }
+
+// By this day, every sample history's notice periods have ended.
+pub const last_day = 27
+
+pub fn SampleHistory.history(self) -> List<Offer> {
+  var history = List<Offer>(), issued_on = 0, increases_on = 0
+  for (gap, wait, sample) in @sheets {
+    issued_on += gap
+    increases_on = max(increases_on, issued_on + wait)
+    history.push(Offer {
+      sheet: Frozen.of(sample.sheet()),
+      notice: Notice { issued_on, increases_on },
+    })
+  }
+
+  history
 }
 
 pub fn model_price(sheet: Sheet, number: Digits) -> Rate? {

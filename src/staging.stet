@@ -93,6 +93,28 @@ pub fn rate_on(history: [Offer], number: Digits, day: Day) -> Rate? {
   lowest
 }
 
+// The part of a history that decides what's paid on these days, so that older and newer sheets
+// needn't be read.
+pub fn in_play(history: [Offer], since: Day, until: Day) -> [Offer] {
+  newest = history.find_last_where(offer => offer.notice.issued_on <= until) else return []
+  issued = history[..newest + 1]
+  issued[first_in_play(issued, since)..]
+}
+
+// A sheet replaces all the older ones once its notice period has ended, unless it may hold a
+// withdrawal that a pending sheet has called off.
+fn first_in_play(history: [Offer], since: Day) -> Size {
+  var withdrawn_by: Int = since
+  for at, offer in reverse history {
+    if withdrawn_by >= offer.notice.increases_on { return at }
+    if since < offer.notice.increases_on {
+      withdrawn_by = min(withdrawn_by, offer.notice.issued_on - 1)
+    }
+  }
+
+  0
+}
+
 // Calling off a withdrawal never raises a price.
 proof fn calling_off_only_lowers(
   history: [Offer],

@@ -1,6 +1,7 @@
 // A reply about a whole sheet can take a second and hundreds of megabytes to build. If a crowd of
 // them began together, few would finish, so they take turns.
 import error
+import time { Date }
 import server/http { Request }
 import server/slots
 import ./state { database, State }
@@ -10,11 +11,22 @@ const max_at_once = 4
 // This is less than the time limit in `wire.whole_sheets`, to leave time for the work.
 const max_wait = 100s
 
+fn in_turn<T>(work: fn() -> T fails error.Error) -> T {
+  slots.run_when_free("whole sheets", () => max_at_once, max_wait, work)
+    else fail error.unavailable("too many large replies are waiting", code: "busy")
+}
+
 pub fn read<T: Copy + Owned>(request: Request, reply: pure fn(State) -> T fails error.Error) -> T {
-  slots.run_when_free(
-    "whole sheets",
-    () => max_at_once,
-    max_wait,
-    () => database.read(request, reply),
-  ) else fail error.unavailable("too many large replies are waiting", code: "busy")
+  in_turn(() => database.read(request, reply))
+}
+
+// A wait can run past midnight, so this reads the date when it reads the state.
+pub fn read_today<T: Copy + Owned>(
+  request: Request,
+  reply: pure fn(State, Date) -> T fails error.Error,
+) -> T {
+  in_turn(() => {
+    today = time.date(Clock.now())
+    database.read(request, state => reply(state, today))
+  })
 }
