@@ -1,8 +1,13 @@
 // A customer's deck: the one sheet that gives every number the price that they pay on a day.
-import ./sheets { Digits, Sheet }
+import ./sheets { Digits, Rate, Sheet }
 import ./staging { Day, Offer }
 
-fn prefixes_of_any(history: [Offer]) -> Set<Digits> {
+// A prefix has a row if it's paid for at another rate than the shorter prefixes would give it.
+pub fn row(paid: Rate?, fallback: Rate?) -> Rate? {
+  if paid == fallback { none } else { paid }
+}
+
+pub fn prefixes_of_any(history: [Offer]) -> Set<Digits> {
   var prefixes = Set<Digits>()
   for offer in history { prefixes.extend(offer.sheet.keys()) }
   prefixes

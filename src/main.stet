@@ -28,6 +28,7 @@ spec fn is_for_manager_or_reader(route: Str) -> Bool {
     or route == "GET /customers/:customer"
     or route == "GET /customers/:customer/rate"
     or route == "GET /customers/:customer/deck"
+    or route == "GET /customers/:customer/schedule"
     or route == "GET /customers/:customer/notices"
     or route == "GET /customers/:customer/notices/:version"
     or route == "GET /customers/:customer/notices/:version/sheet"

@@ -12,7 +12,7 @@ with scenarios
 fn reads_about(customer: Str) -> List<Text> {
   [
     "", "/notices?limit=1", "/notices/2", "/notices/2/sheet", "/rate?number=4470",
-    "/rate?number=4470&date=2027-03-12", "/deck", "/deck?date=2027-03-12",
+    "/rate?number=4470&date=2027-03-12", "/deck", "/deck?date=2027-03-12", "/schedule",
   ].map(rest => "/customers/{customer}{rest}")
 }
 

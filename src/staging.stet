@@ -75,13 +75,26 @@ pub spec fn billed_with(history: [Offer], number: Digits, day: Day, withdrawn_by
 pub fn rate_on(history: [Offer], number: Digits, day: Day) -> Rate? {
   claim result == billed(history, number, day)
 
+  rate_from(history, number, day, at => rate_for(history[at].sheet, number))
+}
+
+// `price_at` gives the number's price in the sheet at each position of the history.
+pub inline fn rate_from(
+  history: [Offer],
+  number: Digits,
+  day: Day,
+  price_at: pure fn(Size) -> Rate?,
+) -> Rate? {
+  proved require every at, offer in history { price_at(at) == price(offer.sheet, number) }
+  claim result == billed(history, number, day)
+
   var lowest: Rate? = none, withdrawn_by: Int = day
   for at, offer in reverse history {
     invariant billed(history, number, day)
       == cheaper(billed_with(history[..at], number, day, withdrawn_by), lowest)
 
     if day < offer.notice.issued_on { continue }
-    if rate_for(offer.sheet, number) is some(rate) {
+    if price_at(at) is some(rate) {
       lowest = cheaper(rate, lowest)
       if day >= offer.notice.increases_on { break }
       withdrawn_by = min(withdrawn_by, offer.notice.issued_on - 1)

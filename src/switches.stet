@@ -7,13 +7,19 @@ import server/http { Request }
 import server/verbs { Verbs }
 import ./access { Reader }
 import ./decks
+import ./schedules { Step }
+import ./staging { Day, Offer }
 import ./state { State }
 import ./turns
 import ./wire { SheetBody }
 
+const max_edited_rows = 250_000
+const last_date = Date { year: 9999, month: 12, day: 31 }
+
 pub fn add_routes(edit router: http.Router<Text>) {
   router.with(wire.whole_sheets, group => {
     group.read("GET /customers/:customer/deck", show_deck)
+    group.read("GET /customers/:customer/schedule", show_schedule)
   })
 }
 
@@ -30,4 +36,40 @@ pub fn deck(state: State, customer: Str, date: Date) -> Deck {
   if not state.customers.has(customer) { fail error.not_found() }
   sheet = decks.deck_on(state.history(customer), date.day_number())
   Deck { date, version: state.latest_version(), sheet: Flat(SheetBody.of(sheet)) }
+}
+
+data WantedSchedule { since: Date?, until: Date? }
+WantedSchedule is http.Query { null_is_none = false }
+
+// Both days are included.
+pub data Period { since: Day, until: Day }
+
+fn Period.of(since: Date?, until: Date?, today: Date) -> Period {
+  period = Period {
+    since: (since else today).day_number(),
+    until: (until else last_date).day_number(),
+  }
+
+  if period.until < period.since { fail error.bad_request("until can't be before since") }
+  period
+}
+
+pub data Schedule is Json { version: Int, steps: List<Step> }
+
+fn Schedule.of(version: Int, history: [Offer], period: Period) -> Schedule {
+  Schedule {
+    version,
+    steps: schedules.steps_of(history, period.since, period.until, max_edited_rows),
+  }
+}
+
+fn show_schedule(reader: Reader, request: Request, wanted: WantedSchedule) -> Schedule {
+  turns.read_today(request, (state, today) => {
+    schedule(state, reader.customer, Period.of(wanted.since, wanted.until, today))
+  })
+}
+
+pub fn schedule(state: State, customer: Str, period: Period) -> Schedule {
+  if not state.customers.has(customer) { fail error.not_found() }
+  Schedule.of(state.latest_version(), state.history(customer), period)
 }

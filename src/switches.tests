@@ -1,10 +1,27 @@
+import json
 import server/scenarios { anonymous, day, move_clock, Reply, TestClient }
 import ./scenes { manager, new_analyst, new_customer, publish_edits, set, with_server }
+import ./sheets { Rate }
 
 with scenarios
 
 fn own(customer: TestClient, rest: Str) -> Reply {
   customer.get("/customers/{customer.name}/{rest}")
+}
+
+fn shown(rate: Rate?) -> Text {
+  rate.map(it => it.text().without_trailing_zeros()) else "none"
+}
+
+// Returns a line for each step of a schedule, which has its date and its changes.
+fn outline(reply: Reply) -> List<Text> {
+  json.decode<Schedule>(reply.body).steps.map(step => {
+    changes = step.changes.map(change => {
+      "{change.prefix} {change.kind.name} {shown(change.old_rate)} to {shown(change.new_rate)}"
+    })
+
+    "{step.date}: {changes.join(", ")}"
+  })
 }
 
 // This ends on March 9.
@@ -46,6 +63,59 @@ test "a deck may hold a row that no sheet has, and leaves out a redundant one" {
   })
 }
 
+test "a softened increase is a decrease only for a customer who had begun to pay it" {
+  with_server(() => {
+    (acme, zen) = (new_customer("acme", 30), new_customer("zen", 0))
+    soften_an_increase()
+    expect own(acme, "schedule").body
+      == `{"version":3,"steps":[{"date":"2027-04-02","edits":{"set":[{"prefix":"44","rate":0.030000}],"remove":[]},"changes":[{"prefix":"44","except":[],"old_rate":0.010000,"new_rate":0.030000,"kind":"increase","cause":"repriced","hidden":false}]}]}`
+    expect outline(own(zen, "schedule")) == ["2027-03-09: 44 decrease 0.05 to 0.03"]
+  })
+}
+
+test "a schedule can cover past days, and includes both of its dates" {
+  with_server(() => {
+    zen = new_customer("zen", 0)
+    soften_an_increase()
+    expect outline(own(zen, "schedule?since=2027-03-01")) == [
+      "2027-03-01: 44 new_destination none to 0.01",
+      "2027-03-03: 44 increase 0.01 to 0.05",
+      "2027-03-09: 44 decrease 0.05 to 0.03",
+    ]
+
+    expect outline(own(zen, "schedule?since=2027-03-03&until=2027-03-03"))
+      == ["2027-03-03: 44 increase 0.01 to 0.05"]
+    expect outline(own(zen, "schedule?since=2027-03-04&until=2027-03-08")).is_empty()
+    expect own(zen, "schedule?since=2027-03-04&until=2027-03-03").status() == 400
+  })
+}
+
+test "a schedule's changes are between decks, and not between sheets" {
+  with_server(() => {
+    acme = new_customer("acme", 7)
+    lower_44_and_raise_two_of_its_ranges()
+    reply = own(acme, "schedule")
+    expect reply.int_at("steps.size") == 2
+    expect reply.json_at("steps.0.changes")
+      == `[{"prefix":"44","except":["4420","447"],"old_rate":0.050000,"new_rate":0.030000,"kind":"decrease","cause":"repriced","hidden":false}]`
+    expect reply.json_at("steps.1.changes")
+      == `[{"prefix":"4420","except":[],"old_rate":0.050000,"new_rate":0.080000,"kind":"increase","cause":"repriced","hidden":false},{"prefix":"447","except":[],"old_rate":0.010000,"new_rate":0.030000,"kind":"increase","cause":"prefix_removed","hidden":true}]`
+  })
+}
+
+test "an increase that's taken back has no step" {
+  with_server(() => {
+    acme = new_customer("acme", 7)
+    publish_edits(set("44", "0.01"))
+    for rate in ["0.05", "0.01"] {
+      move_clock(day)
+      publish_edits(set("44", rate))
+    }
+
+    expect own(acme, "schedule").body == `{"version":3,"steps":[]}`
+  })
+}
+
 test "a late joiner has no rates until the day that they join" {
   with_server(() => {
     lower_44_and_raise_two_of_its_ranges()
@@ -54,6 +124,10 @@ test "a late joiner has no rates until the day that they join" {
     rows = `[{"prefix":"44","rate":0.030000},{"prefix":"4420","rate":0.080000},{"prefix":"5","rate":0.020000}]`
     expect own(late, "deck?date=2027-03-03").body == `{"date":"2027-03-03","version":2,"rates":[]}`
     expect own(late, "deck?date=2027-03-04").json_at("rates") == rows
+
+    reply = own(late, "schedule")
+    expect reply.int_at("steps.size") == 1 and reply.text_at("steps.0.date") == "2027-03-04"
+    expect reply.json_at("steps.0.edits.set") == rows
   })
 }
 
@@ -61,6 +135,7 @@ test "before any sheet, the version is 0" {
   with_server(() => {
     acme = new_customer("acme", 7)
     expect own(acme, "deck").body == `{"date":"2027-03-01","version":0,"rates":[]}`
+    expect own(acme, "schedule").body == `{"version":0,"steps":[]}`
   })
 }
 
@@ -70,14 +145,21 @@ test "any real date can be asked for, and a bad query is refused" {
     publish_edits(set("44", "1"))
     expect own(acme, "deck?date=0000-01-01").int_at("rates.size") == 0
     expect own(acme, "deck?date=9999-12-31").int_at("rates.size") == 1
-    for rest in ["deck?date=2027-02-30", "deck?date="] { expect own(acme, rest).status() == 400 }
+    expect own(acme, "schedule?since=0000-01-01&until=9999-12-31").int_at("steps.size") == 1
+    expect own(acme, "schedule?since=9999-12-31").int_at("steps.size") == 0
+    for rest in [
+      "deck?date=2027-02-30", "deck?date=", "schedule?since=2027-02-30", "schedule?until=soon",
+      "schedule?since=", "schedule?until=2027-02-28",
+    ] {
+      expect own(acme, rest).status() == 400
+    }
   })
 }
 
 test "only that customer and staff may ask" {
   with_server(() => {
     (acme, zen, ann) = (new_customer("acme", 7), new_customer("zen", 0), new_analyst("ann"))
-    for rest in ["deck"] {
+    for rest in ["deck", "schedule"] {
       statuses = [acme, ann, manager(), zen, anonymous()].map(
         client => client.get("/customers/acme/{rest}").status()
       )

@@ -1,0 +1,65 @@
+import error
+import ./samples { last_day, SampleHistory }
+import ./sheets { Digits, Rate }
+import ./staging { Terms }
+
+// Compares each day's deck with the day before's, as a review would.
+fn model_steps(history: [Offer], since: Day, until: Day) -> List<Step> {
+  var steps = List<Step>()
+  for day in since..=until {
+    (before, after) = (decks.deck_on(history, day - 1), decks.deck_on(history, day))
+    if before == after { continue }
+    steps.push(Step {
+      date: Date.from_day_number(day),
+      edits: EditsBody.between(before, after),
+      changes: wire.describe_changes(before, after),
+    })
+  }
+
+  steps
+}
+
+type FewDays = Int where 0 <= it <= 15
+
+test "the steps are what a review would make of each day's deck and the one before" (
+  sample: SampleHistory,
+  since: FewDays,
+  more_days: FewDays,
+) {
+  (history, until) = (sample.history(), since + more_days)
+  expect steps_of(history, since, until, 1_000) == model_steps(history, since, until)
+  expect steps_of(history, -1, last_day, 1_000) == model_steps(history, -1, last_day)
+}
+
+test "several steps are refused just when they edit too many rows, and one step never is" (
+  sample: SampleHistory,
+  since: FewDays,
+  more_days: FewDays,
+) {
+  (history, until) = (sample.history(), since + more_days)
+  steps = model_steps(history, since, until)
+  rows = steps.sum(step => step.edits.set.size + step.edits.remove.size)
+  expect steps_of(history, since, until, rows) == steps
+  if steps.size > 1 {
+    expect steps_of(history, since, until, rows - 1) fails error.Error { status: 409, .. }
+  } else {
+    expect steps_of(history, since, until, 0) == steps
+  }
+}
+
+fn offer(day: Day, take rows: List<(Digits, Rate)>) -> Offer {
+  Offer { sheet: Frozen.of(Map.of_pairs(rows)), notice: Terms { notice_days: 7 }.notice(day) }
+}
+
+test "a prefix that no sheet edits joins the deck when it stops being redundant" {
+  history = [offer(0, [(44, 2), (447, 2)]), offer(5, [(44, 1), (447, 2)])]
+  [step] = steps_of(history, 1, 99, 1_000) else panic("there should be one step")
+  expect step.edits.set.map(row => row.prefix) == ["44", "447"]
+  expect step.changes.size == 1 and step.changes[0].except == ["447"]
+}
+
+test "a change's exceptions pass over a prefix that neither deck lists" {
+  history = [offer(0, [(44, 2), (447, 2), (4479, 5)]), offer(5, [(44, 1), (447, 1), (4479, 5)])]
+  [step] = steps_of(history, 1, 99, 1_000) else panic("there should be one step")
+  expect step.changes.size == 1 and step.changes[0].except == ["4479"]
+}
