@@ -12,6 +12,7 @@ import ./drafts
 import ./keys
 import ./lookup
 import ./notices
+import ./previews
 import ./privacy
 import ./publishing
 import ./review
@@ -48,6 +49,7 @@ fn add_routes(edit router: http.Router<Text>) {
   keys.add_routes(edit router)
   lookup.add_routes(edit router)
   notices.add_routes(edit router)
+  previews.add_routes(edit router)
   publishing.add_routes(edit router)
   review.add_routes(edit router)
   switches.add_routes(edit router)

@@ -30,6 +30,7 @@ fn set_up_customer(name: Str) -> Customer {
   _ = analyst.put("{draft}/rates", `{"rates":[{"prefix":"33","rate":1},{"prefix":"44","rate":2}]}`)
   _ = analyst.post("{draft}/edits", `{"set":[{"prefix":"331","rate":2},{"prefix":"447","rate":3}]}`)
   _ = owner.get("/customers/{name}/rate?number=4420")
+  _ = analyst.get("{draft}/preview?customer={name}")
   Customer {
     people: [owner],
     staff: [manager(), analyst],

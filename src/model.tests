@@ -6,6 +6,7 @@ import server/scenarios { day, move_clock, power_loss, start, TestClient }
 import ./samples { model_price, numbers, SampleSheet }
 import ./scenes { manager, new_customer, new_draft, publish, rate, with_server }
 import ./sheets { Digits, Rate, Sheet }
+import ./switches { Schedule }
 import ./wire { EditsBody, SheetBody }
 
 with scenarios
@@ -137,6 +138,37 @@ fn Account.check_notice(self, at: Size) {
   }
 }
 
+// `numbers` has every prefix that a sample sheet can list.
+fn Account.deck(self, on: Int) -> Map<Text, Rate> {
+  var rows = Map<Text, Rate>()
+  for prefix in numbers {
+    paid = @pays(prefix, on) else continue
+    if prefix < 10 or @pays(prefix / 10, on) != paid { rows["{prefix}"] = paid }
+  }
+
+  rows
+}
+
+// Follows the schedule as a switch would, from the deck for the day before `since`.
+fn Account.check_schedule(self, since: Int, last_day: Int) {
+  path = "/customers/{@client.name}"
+  steps = json.decode<Schedule>(@client.get("{path}/schedule?since={date(since)}").body).steps
+  var loaded = @deck(since - 1)
+  for on in since..=last_day {
+    step = steps.first_where(one => "{one.date}" == date(on))
+    expect (step is none) == (loaded == @deck(on))
+    if step is some(due) {
+      for prefix in due.edits.remove { expect loaded.swap_remove(prefix) is not none }
+      for row in due.edits.set { loaded[row.prefix] = row.rate }
+    }
+
+    expect loaded == @deck(on)
+  }
+
+  rates = json.decode<SheetBody>(@client.get("{path}/deck?date={date(since)}").body).rates
+  expect Map.of(rates, row => ("{row.prefix}", row.rate)) == @deck(since)
+}
+
 // One name begins with another, so that their rows are next to each other in the store.
 type Who = acme | acme2 | zenith
 type Gap = Int where 0 <= it <= 2
@@ -164,10 +196,14 @@ fn play(steps: [Step]) {
 
     (draft, sheet) = (new_draft(manager()), publishes.sheet())
     expect manager().put("{draft}/rates", json.encode(SheetBody.of(sheet))).status() == 200
+    preview = manager().get("{draft}/preview?customer={who.name}")
+    expect preview.status() == if sheet == latest { 409 } else { 200 }
     expect publish(draft).status() == if sheet == latest { 409 } else { 201 }
     if sheet != latest {
       (latest, version) = (sheet, version + 1)
       for _, edit account in accounts { account.tell(version, sheet, today) }
+      schedule = manager().get("/customers/{who.name}/schedule")
+      expect json.decode<Schedule>(preview.body) == json.decode<Schedule>(schedule.body)
     }
   }
 
@@ -187,6 +223,8 @@ fn play(steps: [Step]) {
       number = sim.one_of(numbers)
       expect account.look_up(number, date(on)) == account.pays(number, on)
     }
+
+    account.check_schedule(sim.one_of(List.filled_by(earliest + 1, on => on)), earliest)
   }
 }
 

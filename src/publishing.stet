@@ -8,8 +8,8 @@ import server/verbs { Verbs }
 import ./access { Analyst, Manager }
 import ./billing
 import ./paging { Page, Wanted }
-import ./staging
-import ./state { Approved, database, Publication, State }
+import ./staging { Day }
+import ./state { Approved, database, Draft, Publication, State }
 import ./turns
 import ./wire { SheetBody }
 
@@ -53,6 +53,22 @@ fn publish_draft(manager: Manager, request: Request, id: Str, approval: Approval
   })
 }
 
+pub fn check_publishable(state: State, draft: Draft, today: Day) {
+  // It would silently undo whatever was published after it was begun.
+  if draft.base_version != state.latest_version() {
+    fail error.conflict(
+      "another sheet was published after this draft was begun",
+      code: "stale_draft",
+    )
+  }
+
+  if draft.sheet == state.sheet(draft.base_version) {
+    fail error.conflict("the draft has no edits", code: "no_edits")
+  }
+
+  state.check_clock(today)
+}
+
 fn publish_revision(edit state: State, tx: Tx, id: Str, reviewed: Int) -> PublicationView {
   spec was = old state
   spec next = was.latest_version() + 1
@@ -87,19 +103,8 @@ fn publish_revision(edit state: State, tx: Tx, id: Str, reviewed: Int) -> Public
     )
   }
 
-  // It would silently undo whatever was published after it was begun.
-  if draft.base_version != state.latest_version() {
-    fail error.conflict(
-      "another sheet was published after this draft was begun",
-      code: "stale_draft",
-    )
-  }
-
-  if draft.sheet == state.sheet(draft.base_version) {
-    fail error.conflict("the draft has no edits", code: "no_edits")
-  }
-
-  today = state.date_change(tx)
+  today = staging.day_of(tx.now)
+  check_publishable(state, draft, today)
   version = state.latest_version() + 1
   publication = Publication {
     title: draft.title,

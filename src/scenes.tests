@@ -3,6 +3,8 @@
 import json
 import server/scenarios { Reply, TestClient, as_user }
 import ./main
+import ./sheets { Rate }
+import ./switches { Schedule }
 
 const manager_token = "the-token-of-the-manager"
 
@@ -67,4 +69,19 @@ pub fn publish_edits(edits: Str) {
 // Returns the customer's rate as JSON, which is null if there's none.
 pub fn rate(customer: TestClient, number: Str, date: Str) -> Text {
   customer.get("/customers/{customer.name}/rate?number={number}&date={date}").json_at("rate")
+}
+
+fn shown(rate: Rate?) -> Text {
+  rate.map(it => it.text().without_trailing_zeros()) else "none"
+}
+
+// Returns a line for each step of a schedule, which has its date and its changes.
+pub fn outline(reply: Reply) -> List<Text> {
+  json.decode<Schedule>(reply.body).steps.map(step => {
+    changes = step.changes.map(change => {
+      "{change.prefix} {change.kind.name} {shown(change.old_rate)} to {shown(change.new_rate)}"
+    })
+
+    "{step.date}: {changes.join(", ")}"
+  })
 }

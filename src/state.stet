@@ -97,17 +97,21 @@ pub fn State.sheet(self, version: Int) -> Frozen<Sheet> {
   (@publications.get(version) else panic("a published sheet is never removed")).sheet
 }
 
-// Returns today, for a change that stores a date. If the clock has been set back, that date would
-// rewrite past prices and cut a notice period short, so this fails.
-pub fn State.date_change(self, tx: Tx) -> Day {
-  today = staging.day_of(tx.now)
+// If the clock has been set back, storing its date would rewrite past prices and cut a notice
+// period short, so this fails.
+pub fn State.check_clock(self, today: Day) {
   if today < @latest_day {
     fail error.conflict(
       "the server's date is earlier than that of a saved change",
       code: "clock_behind",
     )
   }
+}
 
+// Returns today, for a change that stores a date.
+pub fn State.date_change(self, tx: Tx) -> Day {
+  today = staging.day_of(tx.now)
+  @check_clock(today)
   today
 }
 

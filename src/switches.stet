@@ -44,7 +44,7 @@ WantedSchedule is http.Query { null_is_none = false }
 // Both days are included.
 pub data Period { since: Day, until: Day }
 
-fn Period.of(since: Date?, until: Date?, today: Date) -> Period {
+pub fn Period.of(since: Date?, until: Date?, today: Date) -> Period {
   period = Period {
     since: (since else today).day_number(),
     until: (until else last_date).day_number(),
@@ -56,7 +56,7 @@ fn Period.of(since: Date?, until: Date?, today: Date) -> Period {
 
 pub data Schedule is Json { version: Int, steps: List<Step> }
 
-fn Schedule.of(version: Int, history: [Offer], period: Period) -> Schedule {
+pub fn Schedule.of(version: Int, history: [Offer], period: Period) -> Schedule {
   Schedule {
     version,
     steps: schedules.steps_of(history, period.since, period.until, max_edited_rows),

@@ -1,27 +1,10 @@
-import json
 import server/scenarios { anonymous, day, move_clock, Reply, TestClient }
-import ./scenes { manager, new_analyst, new_customer, publish_edits, set, with_server }
-import ./sheets { Rate }
+import ./scenes { manager, new_analyst, new_customer, outline, publish_edits, set, with_server }
 
 with scenarios
 
 fn own(customer: TestClient, rest: Str) -> Reply {
   customer.get("/customers/{customer.name}/{rest}")
-}
-
-fn shown(rate: Rate?) -> Text {
-  rate.map(it => it.text().without_trailing_zeros()) else "none"
-}
-
-// Returns a line for each step of a schedule, which has its date and its changes.
-fn outline(reply: Reply) -> List<Text> {
-  json.decode<Schedule>(reply.body).steps.map(step => {
-    changes = step.changes.map(change => {
-      "{change.prefix} {change.kind.name} {shown(change.old_rate)} to {shown(change.new_rate)}"
-    })
-
-    "{step.date}: {changes.join(", ")}"
-  })
 }
 
 // This ends on March 9.
