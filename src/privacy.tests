@@ -1,5 +1,5 @@
 // These cover what the proofs leave out: signing in, the handlers, paging, and the staff's routes.
-import server/scenarios { anonymous }
+import server/scenarios { anonymous, TestClient }
 import server/two_worlds
 import ./scenes {
   add_customer, manager, new_analyst, new_customer, new_draft, publish_edits, set, uk_rates,
@@ -14,6 +14,14 @@ fn reads_about(customer: Str) -> List<Text> {
     "", "/notices?limit=1", "/notices/2", "/notices/2/sheet", "/rate?number=4470",
     "/rate?number=4470&date=2027-03-12", "/deck", "/deck?date=2027-03-12", "/schedule",
   ].map(rest => "/customers/{customer}{rest}")
+}
+
+fn try_writes_about(outsiders: [TestClient], id: Str) {
+  for outsider in outsiders {
+    _ = outsider.delete("/drafts/{id}")
+    _ = outsider.delete("/keys/{id}")
+    _ = outsider.post("/drafts/{id}/prune", "")
+  }
 }
 
 // The other customer's rows come just before acme's, or just after.
@@ -48,6 +56,7 @@ test "a customer can't tell what another's notice period is" {
       () => manager().patch("/customers/zenith", `{"notice_days":30}`),
     )
     publish_edits(`{"remove":["447"]}`)
+    try_writes_about([acme, anonymous()], "zenith")
     worlds.also_get(reads_about("acme") + reads_about("zenith"))
   })
 }
@@ -70,6 +79,7 @@ test "a customer can't tell that there's a draft, or what's in it" {
       _ = outsider.put("/drafts/{secret.text_at("id")}/rates", `{"rates":[]}`)
     }
 
+    try_writes_about([acme, anonymous()], secret.text_at("id"))
     worlds.also_get(reads_about("acme"))
   })
 }

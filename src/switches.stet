@@ -1,9 +1,10 @@
 // The routes by which a customer keeps a switch in step with what they really pay.
+import csv
 import error
 import format { Flat }
 import json { Json }
 import time { Date }
-import server/http { Request }
+import server/http { Request, Response }
 import server/verbs { Verbs }
 import ./access { Reader }
 import ./decks
@@ -23,13 +24,29 @@ pub fn add_routes(edit router: http.Router<Text>) {
   })
 }
 
-data WantedDeck { date: Date? }
+type Format = json | csv
+
+fn csv_response(take writer: csv.Writer) -> Response {
+  http.bytes(200, "text/csv", writer.take_text().into_bytes())
+}
+
+data WantedDeck { date: Date?, format: Format = :json }
 WantedDeck is http.Query { null_is_none = false }
 
 pub data Deck is Json { date: Date, version: Int, sheet: Flat<SheetBody> }
 
-fn show_deck(reader: Reader, request: Request, wanted: WantedDeck) -> Deck {
-  turns.read_today(request, (state, today) => deck(state, reader.customer, wanted.date else today))
+fn Deck.send_as(self, form: Format) -> Response {
+  if form is :json { return http.json_of(200, self) }
+  var writer = csv.Writer.for_programs(',')
+  writer.write_row(["prefix", "rate"])
+  for row in @sheet.value.rates { writer.write_row([row.prefix, row.rate.text()]) }
+  csv_response(writer)
+}
+
+fn show_deck(reader: Reader, request: Request, wanted: WantedDeck) -> Response {
+  turns.read_today(request, (state, today) => {
+    deck(state, reader.customer, wanted.date else today).send_as(wanted.format)
+  })
 }
 
 pub fn deck(state: State, customer: Str, date: Date) -> Deck {
@@ -38,7 +55,7 @@ pub fn deck(state: State, customer: Str, date: Date) -> Deck {
   Deck { date, version: state.latest_version(), sheet: Flat(SheetBody.of(sheet)) }
 }
 
-data WantedSchedule { since: Date?, until: Date? }
+data WantedSchedule { since: Date?, until: Date?, format: Format = :json }
 WantedSchedule is http.Query { null_is_none = false }
 
 // Both days are included.
@@ -63,9 +80,27 @@ pub fn Schedule.of(version: Int, history: [Offer], period: Period) -> Schedule {
   }
 }
 
-fn show_schedule(reader: Reader, request: Request, wanted: WantedSchedule) -> Schedule {
+fn Schedule.send_as(self, form: Format) -> Response {
+  if form is :json { return http.json_of(200, self) }
+  var writer = csv.Writer.for_programs(',')
+  writer.write_row(["effective_on", "action", "prefix", "rate"])
+  for Step { date, edits, .. } in @steps {
+    var lines = List<[Text; 4]>()
+    for row in edits.set { lines.push(["{date}", "set", row.prefix, row.rate.text()]) }
+    for prefix in edits.remove { lines.push(["{date}", "remove", prefix, ""]) }
+
+    // A deck's order is that of its prefixes as text.
+    lines.sort_by(([_, _, prefix, _]) => prefix[..])
+    for line in lines { writer.write_row(line) }
+  }
+
+  csv_response(writer)
+}
+
+fn show_schedule(reader: Reader, request: Request, wanted: WantedSchedule) -> Response {
   turns.read_today(request, (state, today) => {
-    schedule(state, reader.customer, Period.of(wanted.since, wanted.until, today))
+    period = Period.of(wanted.since, wanted.until, today)
+    schedule(state, reader.customer, period).send_as(wanted.format)
   })
 }
 

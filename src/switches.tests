@@ -86,6 +86,42 @@ test "a schedule's changes are between decks, and not between sheets" {
   })
 }
 
+fn crlf(lines: [Str]) -> Text { lines.join("\r\n") + "\r\n" }
+
+test "a deck and a schedule can be sent as CSV" {
+  with_server(() => {
+    acme = new_customer("acme", 7)
+    lower_44_and_raise_two_of_its_ranges()
+    expect own(acme, "deck?format=csv").body
+      == crlf(["prefix,rate", "44,0.030000", "4420,0.050000", "447,0.010000", "5,0.020000"])
+    expect own(acme, "schedule?format=csv").body == crlf([
+      "effective_on,action,prefix,rate",
+      "2027-03-02,set,44,0.030000",
+      "2027-03-02,set,4420,0.050000",
+      "2027-03-10,set,4420,0.080000",
+      "2027-03-10,remove,447,",
+    ])
+
+    for route in ["deck", "schedule"] {
+      expect own(acme, "{route}?format=csv").header("content-type") == "text/csv"
+      expect own(acme, "{route}?format=json").body == own(acme, route).body
+    }
+  })
+}
+
+test "a day's CSV lines are in the deck's order, whether they set or remove" {
+  with_server(() => {
+    zen = new_customer("zen", 0)
+    publish_edits(
+      `{"set":[{"prefix":"44","rate":1},{"prefix":"447","rate":2},{"prefix":"5","rate":2}]}`
+    )
+    move_clock(day)
+    publish_edits(`{"set":[{"prefix":"4420","rate":0},{"prefix":"5","rate":1}],"remove":["447"]}`)
+    expect own(zen, "schedule?format=csv").body.lines()[1..]
+      == ["2027-03-02,set,4420,0.000000", "2027-03-02,remove,447,", "2027-03-02,set,5,1.000000"]
+  })
+}
+
 test "an increase that's taken back has no step" {
   with_server(() => {
     acme = new_customer("acme", 7)
@@ -106,6 +142,7 @@ test "a late joiner has no rates until the day that they join" {
     late = new_customer("late", 7)
     rows = `[{"prefix":"44","rate":0.030000},{"prefix":"4420","rate":0.080000},{"prefix":"5","rate":0.020000}]`
     expect own(late, "deck?date=2027-03-03").body == `{"date":"2027-03-03","version":2,"rates":[]}`
+    expect own(late, "deck?date=2027-03-03&format=csv").body == "prefix,rate\r\n"
     expect own(late, "deck?date=2027-03-04").json_at("rates") == rows
 
     reply = own(late, "schedule")
@@ -119,6 +156,7 @@ test "before any sheet, the version is 0" {
     acme = new_customer("acme", 7)
     expect own(acme, "deck").body == `{"date":"2027-03-01","version":0,"rates":[]}`
     expect own(acme, "schedule").body == `{"version":0,"steps":[]}`
+    expect own(acme, "schedule?format=csv").body == "effective_on,action,prefix,rate\r\n"
   })
 }
 
@@ -132,7 +170,8 @@ test "any real date can be asked for, and a bad query is refused" {
     expect own(acme, "schedule?since=9999-12-31").int_at("steps.size") == 0
     for rest in [
       "deck?date=2027-02-30", "deck?date=", "schedule?since=2027-02-30", "schedule?until=soon",
-      "schedule?since=", "schedule?until=2027-02-28",
+      "schedule?since=", "schedule?until=2027-02-28", "deck?format=xml", "schedule?format=xml",
+      "deck?format=",
     ] {
       expect own(acme, rest).status() == 400
     }
@@ -142,7 +181,7 @@ test "any real date can be asked for, and a bad query is refused" {
 test "only that customer and staff may ask" {
   with_server(() => {
     (acme, zen, ann) = (new_customer("acme", 7), new_customer("zen", 0), new_analyst("ann"))
-    for rest in ["deck", "schedule"] {
+    for rest in ["deck", "schedule", "deck?format=csv", "schedule?format=csv"] {
       statuses = [acme, ann, manager(), zen, anonymous()].map(
         client => client.get("/customers/acme/{rest}").status()
       )
