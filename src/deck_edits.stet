@@ -5,7 +5,7 @@
 import error
 import ./decks
 import ./edits { Edits }
-import ./sheets { Digits, Rate, rate_for }
+import ./sheets { Digits, Rate }
 import ./staging { Day, Offer }
 import ./tree { Tree }
 
@@ -57,14 +57,14 @@ fn paid_around(history: [Offer], number: Digits, rates: [Rate?], days: [Day]) ->
 pub fn edits_by_day(history: [Offer], tree: Tree, days: [Day], max_rows: Int) -> Map<Day, Edits> {
   var by_day = Map<Day, Edits>(), rows = 0
   for parent, children in tree.children {
-    inherited = history.map(offer => rate_for(offer.sheet, try parent))
+    inherited = decks.inherited_from(history, parent)
     fallbacks = match parent {
       some(shorter) => paid_around(history, shorter, inherited, days)
       none => List.filled(days.size, Overnight { was: none, now: none })
     }
 
     for prefix in children {
-      rates = List.filled_by(history.size, at => history[at].sheet.get(prefix) else inherited[at])
+      rates = decks.prices_of(history, prefix, inherited)
       for at, paid in paid_around(history, prefix, rates, days) {
         row = decks.row(paid.now, fallbacks[at].now)
         if row != decks.row(paid.was, fallbacks[at].was) {

@@ -105,8 +105,12 @@ pub fn compare(before: Sheet, after: Sheet) -> Map<Digits, PriceChange> {
 
   claim every prefix, change in result { change.cause.fits(before.get(prefix), after.get(prefix)) }
 
+  compare_at(before, after, sheets.prefixes_of_either(before, after))
+}
+
+pub fn compare_at(before: Sheet, after: Sheet, prefixes: Set<Digits>) -> Map<Digits, PriceChange> {
   var changes = Map<Digits, PriceChange>()
-  for prefix in sheets.prefixes_of_either(before, after) {
+  for prefix in prefixes {
     (old_rate, new_rate) = (rate_for(before, prefix), rate_for(after, prefix))
     if old_rate != new_rate {
       changes[prefix] = PriceChange { old_rate, new_rate, cause: cause_at(before, after, prefix) }

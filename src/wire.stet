@@ -30,11 +30,19 @@ pub fn digits(text: DigitsText) -> Digits {
   parse_digits(text) else panic("its type says that it parses")
 }
 
+// This orders prefixes as their text would, and is quicker to sort by. It's the digits padded to 15
+// with zeros, and then how many there were.
+fn dialing_key(prefix: Digits) -> Int {
+  var padded: Int = prefix, length = 15
+  while padded < 100_000_000_000_000 { (padded, length) = (padded * 10, length - 1) }
+  padded * 100 + length
+}
+
 // Returns the prefixes in the order of a phone book, so that 44 comes just before 447.
 pub fn in_dialing_order(prefixes: [Digits]) -> List<Digits> {
   claim is_permutation(result, prefixes)
 
-  prefixes.sorted_by(prefix => "{prefix}")
+  prefixes.sorted_by(dialing_key)
 }
 
 pub data Row is Json { prefix: DigitsText, rate: Rate }
@@ -81,18 +89,30 @@ pub spec fn EditsBody.leads(self, before: Sheet, after: Sheet) -> Bool {
 pub fn EditsBody.between(before: Sheet, after: Sheet) -> EditsBody {
   claim result.leads(before, after)
 
-  differences = edits.between(before, after)
+  EditsBody.of(edits.between(before, after))
+}
+
+pub fn EditsBody.of(differences: Edits) -> EditsBody {
+  claim every prefix: Digits, rate: Rate {
+    has_row(result.set, prefix, rate) == (differences.has(prefix) and differences[prefix] == rate)
+  }
+
+  claim every prefix: Digits {
+    (any removed in result.remove { removed == "{prefix}" })
+      == (differences.has(prefix) and differences[prefix] is none)
+  }
+
   prefixes = in_dialing_order(differences.keys())
   prove every prefix: Digits { prefixes.has(prefix) == differences.has(prefix) }
   var body = EditsBody {}
   for at, prefix in prefixes {
     invariant every done: Digits, rate: Rate {
-      has_row(body.set, done, rate) == (prefixes[..at].has(done) and after.get(done) == rate)
+      has_row(body.set, done, rate) == (prefixes[..at].has(done) and differences[done] == rate)
     }
 
     invariant every done: Digits {
       (any removed in body.remove { removed == "{done}" })
-        == (prefixes[..at].has(done) and not after.has(done))
+        == (prefixes[..at].has(done) and differences[done] is none)
     }
 
     match differences[prefix] {
@@ -204,6 +224,16 @@ pub fn describe_changes(before: Sheet, after: Sheet) -> List<ChangeView> {
 
   changes = ranges.compare(before, after)
   exceptions = ranges.exceptions(before, after)
+  describe_ranges(before, after, changes, exceptions)
+}
+
+// The sheets are only here for the claims.
+pub fn describe_ranges(
+  before: Sheet,
+  after: Sheet,
+  changes: Map<Digits, PriceChange>,
+  exceptions: Map<Digits, List<Digits>>,
+) -> List<ChangeView> {
   prefixes = in_dialing_order(changes.keys())
   prove every prefix: Digits { prefixes.has(prefix) == changes.has(prefix) }
   prove every j in 0..prefixes.size {

@@ -1,5 +1,5 @@
 // Sends the largest sheets through each route of the built server, and checks that they're still
-// there after a kill, and that a crowd of customers can fetch them.
+// there after a kill, and that a crowd of customers can fetch them. Then it times a month of them.
 import exec
 import json { Json }
 import settings
@@ -21,8 +21,10 @@ data Edits is Json { set: List<Row>, remove: List<Text> }
 data Draft is Json { id: Text, revision: Int, prefixes: Int }
 data Summary is Json { hidden_increases: Int }
 data Review is Json { summary: Summary }
-data Notice is Json { increases_on: time.Date, edits: Edits }
+data Notice is Json { issued_on: time.Date, increases_on: time.Date, edits: Edits }
 data Answer is Json { rate: Rate? }
+data Step is Json { edits: Edits }
+data Schedule is Json { steps: List<Step> }
 data Issued is Json { key: Text }
 
 // Starts the server, and waits until it says that it's ready.
@@ -64,14 +66,16 @@ fn client(take token: Text) -> web.Client {
   web.Client { site: web.site(url), auth: web.bearer_from_secret(token, url), timeout: 3m }
 }
 
+fn add_customer(api: web.Client, name: Str, notice_days: Int) {
+  wanted = json.object().put("name", name).put("notice_days", notice_days).finish()
+  _ = api.post("/customers", :json(wanted))
+}
+
 // A sheet is published to every customer at once, so that's how they come for their notices.
 fn fetch_in_a_crowd(api: web.Client) {
   crowd = List.filled_by(30, i => {
     name = "customer-{i}"
-    _ = api.post(
-      "/customers",
-      :json(json.object().put("name", name).put("notice_days", 7).finish()),
-    )
+    add_customer(api, name, 7)
     wanted = json.object().put("role", "customer").put("name", name).finish()
     (name, api.post_json<Issued>("/keys", wanted).key)
   })
@@ -90,6 +94,73 @@ fn fetch_in_a_crowd(api: web.Client) {
   if refused > 0 {
     panic("{refused} of {crowd.size} customers didn't get their notice")
   }
+}
+
+fn edited_draft(api: web.Client, edits: Edits) -> Text {
+  draft = new_draft(api)
+  _ = api.post("/drafts/{draft}/edits", :json(json.encode(edits)))
+  draft
+}
+
+fn publish_edits(api: web.Client, edits: Edits) {
+  _ = api.post("/drafts/{edited_draft(api, edits)}/publish", :json(`{"revision":2}`))
+}
+
+fn is_too_large(api: web.Client, path: Url) -> Bool {
+  api.send(path, web.Request {}) is :response(response)
+    and response.status == 409
+    and response.body.contains("schedule_too_large")
+}
+
+// A new customer's first step sets 249,999 rows, so a second may edit one more, but not two.
+fn reach_the_limit_on_edits(api: web.Client) {
+  publish_edits(api, Edits { set: [], remove: ["{first_prefix}"] })
+  add_customer(api, "edge", 7)
+  for raised in 1..=2 {
+    draft = edited_draft(api, Edits { set: rows(first_prefix + 1, raised, 2), remove: [] })
+    if is_too_large(api, "/drafts/{draft}/preview?customer=edge&since=2000-01-01")
+        != (raised == 2) {
+      panic("the limit on a schedule's edits is wrong")
+    }
+  }
+
+  publish_edits(api, Edits { set: rows(first_prefix, 1, 1), remove: [] })
+}
+
+// Of 1% of the rows, this raises half, and replaces the rest with new prefixes.
+fn daily_edits(day: Int) -> Edits {
+  (from, half) = (first_prefix + day * 2_500, 1_250)
+  Edits {
+    set: rows(from, half, 2) + rows(from + max_prefixes, half, 2),
+    remove: rows(from + half, half, 1).map(row => row.prefix),
+  }
+}
+
+fn get_in_time<T: Json + Owned>(api: web.Client, path: Url) -> T {
+  began = Clock.monotonic()
+  reply = get_large<T>(api, path)
+  took = Clock.monotonic() - began
+  if took > 10s { panic("a reply about a month of sheets took {took}") }
+  reply
+}
+
+// The real clock can't be moved. A notice period that grows by a day with each sheet gives their
+// increases the dates that daily sheets would.
+fn time_a_month(api: web.Client) {
+  add_customer(api, "month", 30)
+  for day in 0..30 {
+    publish_edits(api, daily_edits(day))
+    terms = json.object().put("notice_days", 31 + day).finish()
+    _ = api.request("/customers/month", web.Request { method: "PATCH", body: :json(terms) })
+  }
+
+  draft = edited_draft(api, daily_edits(30))
+  since = time.date(Clock.now() + 48h)
+  deck = get_in_time<Sheet>(api, "/customers/month/deck")
+  schedule = get_in_time<Schedule>(api, "/customers/month/schedule?since={since}")
+  preview = get_in_time<Schedule>(api, "/drafts/{draft}/preview?customer=month&since={since}")
+  if deck.rates.size != max_prefixes + 30 * 1_250 { panic("the month's deck lacks some rows") }
+  if schedule.steps.size != 30 or preview.steps.size != 31 { panic("a sheet has no step") }
 }
 
 fn main() {
@@ -133,7 +204,23 @@ fn main() {
     api.get_json<Answer>("/customers/acme/rate?number={first_prefix}&date={notice.increases_on}")
   if today.rate != 1 or later.rate != 2 { panic("the increase wasn't staged") }
 
+  // Until the notice period ends, the deck has the rows of both sheets.
+  if get_large<Sheet>(api, "/customers/acme/deck").rates.size != 2 * max_prefixes {
+    panic("the deck lacks some rows")
+  }
+
+  day = notice.issued_on
+  if get_large<Schedule>(api, "/customers/acme/schedule?since={day}&until={day}").steps.size != 1 {
+    panic("the step that sets those rows is missing")
+  }
+
+  if not is_too_large(api, "/customers/acme/schedule?since=2000-01-01") {
+    panic("a schedule over the limit wasn't refused")
+  }
+
   fetch_in_a_crowd(api)
+  reach_the_limit_on_edits(api)
+  time_a_month(api)
 
   if exec.stop(server, :term, 10s) is not :exited(0) { panic("the server didn't stop cleanly") }
 }
