@@ -64,7 +64,7 @@ pub fn edits_by_day(history: [Offer], tree: Tree, days: [Day], max_rows: Int) ->
     }
 
     for prefix in children {
-      rates = decks.prices_of(history, prefix, inherited)
+      rates = decks.prices_of(history, tree, prefix, inherited)
       for at, paid in paid_around(history, prefix, rates, days) {
         row = decks.row(paid.now, fallbacks[at].now)
         if row != decks.row(paid.was, fallbacks[at].was) {

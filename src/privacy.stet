@@ -9,6 +9,7 @@ import ./notices
 import ./paging { Wanted }
 import ./staging { Day }
 import ./state { State }
+import ./switches
 import ./wire { DigitsText }
 
 // Two states that have the same sheets, and the same terms and notices for this customer. All else
@@ -99,6 +100,21 @@ pub fn a_lookup_shows_nothing_else(
   proof same_offers(one, other, customer, one.publications.size())
   first = outcome(() => lookup.answer(one, customer, number, date))
   second = outcome(() => lookup.answer(other, customer, number, date))
+  proof_only(identical(first, second))
+}
+
+pub fn a_deck_shows_nothing_else(
+  one: State,
+  other: State,
+  customer: Str,
+  date: time.Date,
+) -> ProofOnly<Bool> fails nothing {
+  proved require look_alike(one, other, customer)
+  claim result
+
+  proof same_offers(one, other, customer, one.publications.size())
+  first = outcome(() => switches.deck(one, customer, date))
+  second = outcome(() => switches.deck(other, customer, date))
   proof_only(identical(first, second))
 }
 

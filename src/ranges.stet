@@ -91,24 +91,34 @@ fn cause_at(before: Sheet, after: Sheet, prefix: Digits) -> Cause {
 
 // Returns each range whose price differs, by its prefix.
 pub fn compare(before: Sheet, after: Sheet) -> Map<Digits, PriceChange> {
-  claim every prefix: Digits {
-    result.has(prefix)
-      == ((before.has(prefix) or after.has(prefix))
-        and price(before, prefix) != price(after, prefix))
-  }
-
-  claim every prefix, change in result {
-    change.old_rate == price(before, prefix)
-      and change.new_rate == price(after, prefix)
-      and change.cause == cause_at(before, after, prefix)
-  }
-
+  claim is_comparison(result, before, after)
   claim every prefix, change in result { change.cause.fits(before.get(prefix), after.get(prefix)) }
 
   compare_at(before, after, sheets.prefixes_of_either(before, after))
 }
 
+pub spec fn is_comparison(changes: Map<Digits, PriceChange>, before: Sheet, after: Sheet) -> Bool {
+  (every prefix: Digits {
+    changes.has(prefix)
+      == ((before.has(prefix) or after.has(prefix))
+        and price(before, prefix) != price(after, prefix))
+  })
+    and every prefix, change in changes {
+      change.old_rate == price(before, prefix)
+        and change.new_rate == price(after, prefix)
+        and change.cause == cause_at(before, after, prefix)
+    }
+}
+
+// It's enough to compare the prefixes whose rows differ.
 pub fn compare_at(before: Sheet, after: Sheet, prefixes: Set<Digits>) -> Map<Digits, PriceChange> {
+  proved require every prefix in prefixes { before.has(prefix) or after.has(prefix) }
+  proved require every prefix: Digits {
+    prefixes.has(prefix) or before.get(prefix) == after.get(prefix)
+  }
+
+  claim is_comparison(result, before, after)
+
   var changes = Map<Digits, PriceChange>()
   for prefix in prefixes {
     (old_rate, new_rate) = (rate_for(before, prefix), rate_for(after, prefix))

@@ -109,16 +109,75 @@ pub inline fn rate_from(
 // The part of a history that decides what's paid on these days, so that older and newer sheets
 // needn't be read.
 pub fn in_play(history: [Offer], since: Day, until: Day) -> [Offer] {
-  newest = history.find_last_where(offer => offer.notice.issued_on <= until) else return []
-  issued = history[..newest + 1]
-  issued[first_in_play(issued, since)..]
+  claim every number: Digits, day: Day {
+    if since <= day <= until { billed(result, number, day) == billed(history, number, day) }
+  }
+
+  var issued = history
+  while issued.last() is some(newest) and newest.notice.issued_on > until {
+    invariant every number: Digits, day: Day {
+      if day <= until { billed(issued, number, day) == billed(history, number, day) }
+    }
+
+    issued = issued[..issued.size - 1]
+  }
+
+  first = first_in_play(issued, since)
+  prove every number: Digits, day: Day {
+    if first > 0 and since <= day {
+      billed(issued[first..], number, day) == billed(issued, number, day)
+    }
+  } by {
+    older_sheets_are_ignored(issued, first, since, number, day, day)
+  }
+
+  issued[first..]
 }
 
 // A sheet replaces all the older ones once its notice period has ended, unless it may hold a
 // withdrawal that a pending sheet has called off.
+spec fn replaces_older(history: [Offer], at: Int, since: Day) -> Bool {
+  0 <= at < history.size
+    and history[at].notice.increases_on <= since
+    and every i in at + 1..history.size {
+      history[i].notice.increases_on <= since
+        or history[at].notice.increases_on < history[i].notice.issued_on
+    }
+}
+
+proof fn older_sheets_are_ignored(
+  history: [Offer],
+  at: Int,
+  since: Day,
+  number: Digits,
+  day: Day,
+  withdrawn_by: Int,
+) {
+  require replaces_older(history, at, since), since <= day
+  require history[at].notice.increases_on <= withdrawn_by
+  claim billed_with(history[at..], number, day, withdrawn_by)
+    == billed_with(history, number, day, withdrawn_by)
+
+  if at + 1 < history.size and history.last() is some(newest) {
+    (earlier, eve) = (history[..history.size - 1], newest.notice.issued_on - 1)
+    prove identical(history[at..][..history.size - at - 1], earlier[at..])
+    older_sheets_are_ignored(earlier, at, since, number, day, withdrawn_by)
+    if day < newest.notice.increases_on {
+      older_sheets_are_ignored(earlier, at, since, number, day, min(withdrawn_by, eve))
+    }
+  }
+}
+
 fn first_in_play(history: [Offer], since: Day) -> Size {
+  claim result == 0 or replaces_older(history, result, since)
+
   var withdrawn_by: Int = since
   for at, offer in reverse history {
+    invariant withdrawn_by <= since
+    invariant every i in at..history.size {
+      history[i].notice.increases_on <= since or withdrawn_by < history[i].notice.issued_on
+    }
+
     if withdrawn_by >= offer.notice.increases_on { return at }
     if since < offer.notice.increases_on {
       withdrawn_by = min(withdrawn_by, offer.notice.issued_on - 1)

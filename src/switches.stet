@@ -7,8 +7,10 @@ import time { Date }
 import server/http { Request, Response }
 import server/verbs { Verbs }
 import ./access { Reader }
+import ./billing
 import ./decks
 import ./schedules { Step }
+import ./sheets { Digits, price, Sheet }
 import ./staging { Day, Offer }
 import ./state { State }
 import ./turns
@@ -44,12 +46,36 @@ fn Deck.send_as(self, form: Format) -> Response {
 }
 
 fn show_deck(reader: Reader, request: Request, wanted: WantedDeck) -> Response {
+  claim before deck(_, customer, on) {
+    customer == reader.customer and (wanted.date is none or wanted.date == on)
+  }
+
   turns.read_today(request, (state, today) => {
     deck(state, reader.customer, wanted.date else today).send_as(wanted.format)
   })
 }
 
+// It prices every number as the lookup does, and lists no redundant prefix.
+spec fn is_own_deck(sheet: Sheet, state: State, customer: Str, day: Day) -> Bool {
+  decks.is_deck(sheet, billing.offers(state, customer, state.latest_version()), day)
+    and (every number: Digits {
+      price(sheet, number) == billing.charge(state, customer, number, day)
+    })
+    and every prefix, rate in sheet { prefix < 10 or price(sheet, prefix / 10) != rate }
+}
+
 pub fn deck(state: State, customer: Str, date: Date) -> Deck {
+  claim succeeds == state.customers.has(customer)
+  claim if succeeds {
+    result.date == date and result.version == state.latest_version()
+  }
+
+  claim if succeeds {
+    any listed: Sheet {
+      result.sheet.value.lists(listed) and is_own_deck(listed, state, customer, date.day_number())
+    }
+  }
+
   if not state.customers.has(customer) { fail error.not_found() }
   sheet = decks.deck_on(state.history(customer), date.day_number())
   Deck { date, version: state.latest_version(), sheet: Flat(SheetBody.of(sheet)) }

@@ -2,10 +2,31 @@
 import ./sheets { Digits, Sheet }
 
 // A prefix that has no shorter one is under none.
-pub type Tree { pub readonly children: Map<Digits?, List<Digits>> }
+pub type Tree {
+  pub readonly prefixes: ProofOnly<Set<Digits>>,
+  pub readonly children: Map<Digits?, List<Digits>>,
+}
+  claim every parent, below in @children {
+    every prefix in below { nearest_shorter(@prefixes, prefix) == parent }
+  }
+  claim every prefix in @prefixes {
+    @children.get(nearest_shorter(@prefixes, prefix)) is some(below) and below.has(prefix)
+  }
+
+pub spec fn nearest_shorter(prefixes: Set<Digits>, number: Digits) -> Digits? {
+  claim if result is some(parent) { parent < number and prefixes.has(parent) }
+
+  if number < 10 { return none }
+  if prefixes.has(number / 10) { number / 10 } else { nearest_shorter(prefixes, number / 10) }
+}
+
+pub spec fn Tree.holds(self, sheet: Sheet) -> Bool {
+  every prefix, _ in sheet { @prefixes.has(prefix) }
+}
 
 fn parent_of(prefixes: Set<Digits>, number: Digits) -> Digits? {
   claim terminates
+  claim result == nearest_shorter(prefixes, number)
 
   if number < 10 { return none }
 
@@ -14,7 +35,12 @@ fn parent_of(prefixes: Set<Digits>, number: Digits) -> Digits? {
 }
 
 pub fn Tree.of(prefixes: Set<Digits>) -> Tree {
-  Tree { children: prefixes.keys().group_by(prefix => parent_of(prefixes, prefix)) }
+  claim identical(result.prefixes, prefixes)
+
+  Tree {
+    prefixes: proof_only(prefixes),
+    children: prefixes.keys().group_by(prefix => parent_of(prefixes, prefix)),
+  }
 }
 
 // The nearest prefixes below this one that either sheet lists.

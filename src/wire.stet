@@ -234,6 +234,17 @@ pub fn describe_ranges(
   changes: Map<Digits, PriceChange>,
   exceptions: Map<Digits, List<Digits>>,
 ) -> List<ChangeView> {
+  proved require ranges.is_comparison(changes, before, after)
+  proved require every prefix, _ in changes {
+    every other: Digits {
+      (exceptions.get(prefix) is some(others) and others.has(other))
+        == ranges.is_exception(before, after, prefix, other)
+    }
+  }
+
+  claim every number: Digits { are_the_changes(result, before, after, number) }
+  claim every view in result { view.kind.fits(view.old_rate, view.new_rate) }
+
   prefixes = in_dialing_order(changes.keys())
   prove every prefix: Digits { prefixes.has(prefix) == changes.has(prefix) }
   prove every j in 0..prefixes.size {
