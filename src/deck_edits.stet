@@ -3,16 +3,67 @@
 // Building every day's deck would read all the sheets once for each day. This reads them once in
 // all, by following one prefix at a time through the days.
 import error
-import ./decks
+import ./decks { row_on }
 import ./edits { Edits }
-import ./sheets { Digits, Rate }
-import ./staging { Day, Offer }
-import ./tree { Tree }
+import ./sheets { Digits, price, Rate }
+import ./staging { billed, billed_with, Day, Offer }
+import ./tree { nearest_shorter, Tree }
+
+// Whether the prefix's row in this day's deck differs from the day before's.
+pub spec fn is_edited(history: [Offer], prefix: Digits, day: Day) -> Bool {
+  Day.of(day - 1) is some(eve) and row_on(history, prefix, eve) != row_on(history, prefix, day)
+}
+
+pub spec fn is_turning_day(history: [Offer], day: Day) -> Bool {
+  any offer in history {
+    day == offer.notice.issued_on or day == offer.notice.increases_on
+  }
+}
+
+pub proof fn other_days_have_no_edits(history: [Offer], prefix: Digits, day: Day) {
+  require not is_turning_day(history, day)
+  claim not is_edited(history, prefix, day)
+
+  if Day.of(day - 1) is some(eve) {
+    other_days_bill_alike(history, prefix, eve, day, day)
+    if prefix >= 10 { other_days_bill_alike(history, prefix / 10, eve, day, day) }
+  }
+}
+
+proof fn other_days_bill_alike(
+  history: [Offer],
+  number: Digits,
+  eve: Day,
+  day: Day,
+  withdrawn_by: Int,
+) {
+  require day == eve + 1, withdrawn_by <= day, not is_turning_day(history, day)
+  claim billed_with(history, number, day, withdrawn_by)
+    == billed_with(history, number, eve, min(withdrawn_by, eve))
+
+  if history.last() is some(newest) {
+    earlier = history[..history.size - 1]
+    other_days_bill_alike(earlier, number, eve, day, withdrawn_by)
+    other_days_bill_alike(earlier, number, eve, day, min(withdrawn_by, newest.notice.issued_on - 1))
+  }
+}
 
 // The days on which a sheet is issued or its notice period ends. A deck changes on no other.
 pub fn turning_days(history: [Offer], since: Day, until: Day) -> List<Day> {
+  claim every day: Day {
+    result.has(day) == (since <= day <= until and is_turning_day(history, day))
+  }
+
+  claim every j in 0..result.size {
+    every i in 0..j { result[i] < result[j] }
+  }
+
   var days = Set<Day>()
-  for offer in history {
+  for at, offer in history {
+    invariant every day: Day {
+      days.has(day) == (since <= day <= until and is_turning_day(history[..at], day))
+    }
+
     if since <= offer.notice.issued_on <= until { days.add(offer.notice.issued_on) }
     if since <= offer.notice.increases_on <= until { days.add(offer.notice.increases_on) }
   }
@@ -31,10 +82,38 @@ fn repeats(history: [Offer], rates: [Rate?], at: Size) -> Bool {
 // What's paid for a number on a day, and on the day before.
 data Overnight { was: Rate?, now: Rate? }
 
-// `rates` has each sheet's price for the number.
+spec fn Overnight.is_paid(self, history: [Offer], number: Digits, day: Day) -> Bool {
+  Day.of(day - 1) is some(eve)
+    and @was == billed(history, number, eve)
+    and @now == billed(history, number, day)
+}
+
+spec fn bill_alike(one: [Offer], other: [Offer], number: Digits) -> Bool {
+  every day: Day, withdrawn_by: Int {
+    billed_with(one, number, day, withdrawn_by) == billed_with(other, number, day, withdrawn_by)
+  }
+}
+
+proof fn one_more_offer(kept: [Offer], history: [Offer], rates: [Rate?], at: Size, number: Digits) {
+  require at < history.size,
+    decks.are_prices(rates, history, number),
+    bill_alike(kept, history[..at], number)
+  claim bill_alike(kept + [history[at]], history[..at + 1], number)
+  claim if repeats(history, rates, at) { bill_alike(kept, history[..at + 1], number) }
+}
+
 fn paid_around(history: [Offer], number: Digits, rates: [Rate?], days: [Day]) -> List<Overnight> {
+  proved require decks.are_prices(rates, history, number)
+  claim result.size == days.size
+  claim every at, day in days { result[at].is_paid(history, number, day) }
+
+  // Most sheets leave a number's price alone, and those can be left out.
   var offers = List<Offer>(), offered = List<Rate?>()
   for at, offer in history {
+    invariant decks.are_prices(offered, offers, number)
+    invariant bill_alike(offers, history[..at], number)
+
+    proof one_more_offer(offers, history, rates, at, number)
     if not repeats(history, rates, at) {
       offers.push(offer)
       offered.push(rates[at])
@@ -42,7 +121,10 @@ fn paid_around(history: [Offer], number: Digits, rates: [Rate?], days: [Day]) ->
   }
 
   var paid = List<Overnight>()
-  for day in days {
+  for done, day in days {
+    invariant paid.size == done
+    invariant every i in 0..done { paid[i].is_paid(history, number, days[i]) }
+
     paid.push(Overnight {
       was: staging.rate_from(offers, number, day - 1, at => offered[at]),
       now: staging.rate_from(offers, number, day, at => offered[at]),
@@ -52,20 +134,72 @@ fn paid_around(history: [Offer], number: Digits, rates: [Rate?], days: [Day]) ->
   paid
 }
 
+spec fn has_edit(by_day: Map<Day, Edits>, day: Day, prefix: Digits) -> Bool {
+  by_day.get(day) is some(edits) and edits.has(prefix)
+}
+
+spec fn includes(larger: Map<Day, Edits>, smaller: Map<Day, Edits>) -> Bool {
+  every day: Day, prefix: Digits {
+    has_edit(larger, day, prefix) or not has_edit(smaller, day, prefix)
+  }
+}
+
+spec fn has_edits_of(
+  by_day: Map<Day, Edits>,
+  history: [Offer],
+  prefix: Digits,
+  days: [Day],
+) -> Bool {
+  every day in days {
+    has_edit(by_day, day, prefix) or not is_edited(history, prefix, day)
+  }
+}
+
+spec fn are_true(by_day: Map<Day, Edits>, history: [Offer]) -> Bool {
+  every day, edits in by_day {
+    not edits.is_empty() and every prefix, row in edits {
+      is_edited(history, prefix, day) and row == row_on(history, prefix, day)
+    }
+  }
+}
+
 // Returns the edits for each of the days that has any. If several do, it gives up as soon as they
 // have more than `max_rows` in all.
 pub fn edits_by_day(history: [Offer], tree: Tree, days: [Day], max_rows: Int) -> Map<Day, Edits> {
+  proved require decks.spans(tree, history)
+  claim if succeeds {
+    are_true(result, history)
+      and every prefix: Digits { has_edits_of(result, history, prefix, days) }
+  }
+
   var by_day = Map<Day, Edits>(), rows = 0
   for parent, children in tree.children {
+    invariant are_true(by_day, history)
+    invariant every done in tree.prefixes {
+      _rest.has(nearest_shorter(tree.prefixes, done)) or has_edits_of(by_day, history, done, days)
+    }
+
     inherited = decks.inherited_from(history, parent)
     fallbacks = match parent {
       some(shorter) => paid_around(history, shorter, inherited, days)
       none => List.filled(days.size, Overnight { was: none, now: none })
     }
 
-    for prefix in children {
+    spec before_parent = by_day
+    for place, prefix in children {
+      invariant are_true(by_day, history) and includes(by_day, before_parent)
+      invariant every done in children[..place] { has_edits_of(by_day, history, done, days) }
+
       rates = decks.prices_of(history, tree, prefix, inherited)
+      spec before_prefix = by_day
       for at, paid in paid_around(history, prefix, rates, days) {
+        invariant are_true(by_day, history) and includes(by_day, before_prefix)
+        invariant has_edits_of(by_day, history, prefix, days[..at])
+
+        proof decks.falls_back_to_parent(history, tree, prefix, days[at])
+        proof decks.falls_back_to_parent(history, tree, prefix, days[at] - 1)
+        prove decks.row(paid.now, fallbacks[at].now) == row_on(history, prefix, days[at])
+        prove decks.row(paid.was, fallbacks[at].was) == row_on(history, prefix, days[at] - 1)
         row = decks.row(paid.now, fallbacks[at].now)
         if row != decks.row(paid.was, fallbacks[at].was) {
           by_day.get_or_insert(days[at], Edits())[prefix] = row
@@ -82,5 +216,6 @@ pub fn edits_by_day(history: [Offer], tree: Tree, days: [Day], max_rows: Int) ->
     }
   }
 
+  proof decks.rows_are_in_tree(history, tree)
   by_day
 }

@@ -1,21 +1,78 @@
 // A customer's schedule: each day on which their deck changes, compared with the day before.
 import json { Json }
 import time { Date }
-import ./decks
+import ./decks { is_deck, row_on }
 import ./edits { Edits }
 import ./ranges
-import ./sheets { Sheet }
-import ./deck_edits
+import ./sheets { Digits, Sheet }
+import ./deck_edits { is_edited }
 import ./staging { Day, Offer }
-import ./tree { Tree }
+import ./tree { next_below_is_in_range, Tree }
 import ./wire { ChangeView, EditsBody }
 
 pub data Step is Json { date: Date, edits: EditsBody, changes: List<ChangeView> }
 
+// This is what `review.review_of` claims of a draft and its base.
+spec fn Step.compares(self, before: Sheet, after: Sheet) -> Bool {
+  @edits.leads(before, after)
+    and every number: Digits { wire.are_the_changes(@changes, before, after, number) }
+}
+
+spec fn Step.is_true_of(self, history: [Offer]) -> Bool {
+  day = @date.day_number()
+  eve = Day.of(day - 1) else return false
+  any before: Sheet, after: Sheet {
+    is_deck(before, history, eve)
+      and is_deck(after, history, day)
+      and before != after
+      and @compares(before, after)
+  }
+}
+
+// There's a step, in order, for just those of the days whose deck differs from the day before's,
+// and it compares the two.
+pub spec fn are_the_steps(steps: [Step], history: [Offer], since: Day, until: Day) -> Bool {
+  (every step in steps {
+    since <= step.date.day_number() <= until and step.is_true_of(history)
+  })
+    and (every i in 1..steps.size { steps[i - 1].date.day_number() < steps[i].date.day_number() })
+    and every day: Day, prefix: Digits {
+      if since <= day <= until and is_edited(history, prefix, day) {
+        any step in steps { step.date.day_number() == day }
+      }
+    }
+}
+
 // There can be many steps, so this only looks at the rows that differ and at those below them.
 fn Step.of(day: Day, before: Sheet, after: Sheet, differences: Edits, tree: Tree) -> Step {
+  proved require tree.holds(before) and tree.holds(after)
+  proved require every prefix: Digits {
+    differences.has(prefix) == (before.get(prefix) != after.get(prefix))
+  }
+
+  proved require every prefix, rate in differences { rate == after.get(prefix) }
+  claim result.date.day_number() == day and result.compares(before, after)
+
   changes = ranges.compare_at(before, after, Set.of(differences.keys()))
-  exceptions = Map.of(changes.keys(), prefix => (prefix, tree.next_listed(before, after, prefix)))
+  var exceptions = Map<Digits, List<Digits>>()
+  for prefix, _ in changes {
+    invariant every done, _ in changes { _rest.has(done) or exceptions.has(done) }
+    invariant every done, others in exceptions {
+      every other: Digits {
+        others.has(other) == ranges.is_exception(before, after, done, other)
+      }
+    }
+
+    longer = tree.next_listed(before, after, prefix)
+    prove every other: Digits {
+      longer.has(other) == ranges.is_exception(before, after, prefix, other)
+    } by {
+      next_below_is_in_range(before, after, prefix, other)
+    }
+
+    exceptions[prefix] = longer
+  }
+
   Step {
     date: Date.from_day_number(day),
     edits: EditsBody.of(differences),
@@ -24,19 +81,95 @@ fn Step.of(day: Day, before: Sheet, after: Sheet, differences: Edits, tree: Tree
 }
 
 pub fn steps_of(history: [Offer], since: Day, until: Day, max_rows: Int) -> List<Step> {
+  claim if succeeds { are_the_steps(result, history, since, until) }
+
   days = deck_edits.turning_days(history, since, until)
-  eve = (days.first() else return []) - 1
+  prove every day: Day, prefix: Digits {
+    if since <= day <= until and not days.has(day) { not is_edited(history, prefix, day) }
+  } by {
+    deck_edits.other_days_have_no_edits(history, prefix, day)
+  }
+
+  eve: Day = (days.first() else return []) - 1
   offers = staging.in_play(history, since: eve, until: until)
   tree = decks.tree_of(offers)
   by_day = deck_edits.edits_by_day(offers, tree, days, max_rows)
+  first = decks.deck_from(offers, tree, eve)
 
-  var steps = List<Step>(), before = decks.deck_from(offers, tree, eve)
-  for day in days {
+  prove every day: Day, prefix: Digits {
+    if eve <= day <= until { row_on(offers, prefix, day) == row_on(history, prefix, day) }
+  }
+
+  prove every day in days { eve < day and since <= day <= until }
+  prove every day in days {
+    every prefix: Digits {
+      is_edited(offers, prefix, day) == is_edited(history, prefix, day)
+    }
+  }
+
+  proof decks.rows_are_in_tree(offers, tree)
+  prove every day in days { are_days_edits(by_day.get(day), history, tree, day) }
+
+  var steps = List<Step>(), before = first
+  for at, day in days {
+    invariant tree.holds(before)
+      and is_deck(before, history, if at == 0 { eve } else { days[at - 1] })
+    invariant every step in steps {
+      at > 0 and since <= step.date.day_number() <= days[at - 1] and step.is_true_of(history)
+    }
+
+    invariant every i in 1..steps.size {
+      steps[i - 1].date.day_number() < steps[i].date.day_number()
+    }
+
+    invariant every done in days[..at] {
+      not by_day.has(done) or any step in steps { step.date.day_number() == done }
+    }
+
+    spec last: Day = if at == 0 { eve } else { days[at - 1] }
+    prove every other: Day {
+      if last < other < day { not days.has(other) }
+    }
+
+    proof a_deck_lasts(before, history, last, day - 1)
     differences = by_day.get(day) else continue
     after = edits.applied(before, differences)
-    steps.push(Step.of(day, before, after, differences, tree))
+    prove is_deck(after, history, day)
+    spec edited = differences.entry_list()[0].key
+    prove differences.has(edited) and before.get(edited) != after.get(edited)
+    step = Step.of(day, before, after, differences, tree)
+    prove step.is_true_of(history)
+    steps.push(step)
     before = after
   }
 
   steps
+}
+
+spec fn are_days_edits(found: Edits?, history: [Offer], tree: Tree, day: Day) -> Bool {
+  (every prefix: Digits {
+    is_edited(history, prefix, day) == (found is some(edits) and edits.has(prefix))
+  })
+    and if found is some(edits) {
+      not edits.is_empty() and every prefix, row in edits {
+        tree.prefixes.has(prefix) and row == row_on(history, prefix, day)
+      }
+    }
+}
+
+proof fn a_deck_lasts(deck: Sheet, history: [Offer], from: Day, to: Day) {
+  require from <= to, is_deck(deck, history, from)
+  require every day: Day, prefix: Digits {
+    if from < day <= to { not is_edited(history, prefix, day) }
+  }
+
+  claim is_deck(deck, history, to)
+  decreases to - from
+
+  if from < to {
+    a_deck_lasts(deck, history, from, to - 1)
+    prove every prefix: Digits { deck.get(prefix) == row_on(history, prefix, to) } by {
+      prove not is_edited(history, prefix, to)
+    }
+  }
 }

@@ -87,6 +87,11 @@ WantedSchedule is http.Query { null_is_none = false }
 // Both days are included.
 pub data Period { since: Day, until: Day }
 
+pub spec fn Period.is_as_given(self, since: Date?, until: Date?) -> Bool {
+  (if since is some(first) { @since == first.day_number() })
+    and @until == (until else last_date).day_number()
+}
+
 pub fn Period.of(since: Date?, until: Date?, today: Date) -> Period {
   period = Period {
     since: (since else today).day_number(),
@@ -124,6 +129,10 @@ fn Schedule.send_as(self, form: Format) -> Response {
 }
 
 fn show_schedule(reader: Reader, request: Request, wanted: WantedSchedule) -> Response {
+  claim before schedule(_, customer, asked) {
+    customer == reader.customer and asked.is_as_given(wanted.since, wanted.until)
+  }
+
   turns.read_today(request, (state, today) => {
     period = Period.of(wanted.since, wanted.until, today)
     schedule(state, reader.customer, period).send_as(wanted.format)
@@ -131,6 +140,16 @@ fn show_schedule(reader: Reader, request: Request, wanted: WantedSchedule) -> Re
 }
 
 pub fn schedule(state: State, customer: Str, period: Period) -> Schedule {
+  claim if succeeds {
+    result.version == state.latest_version()
+      and schedules.are_the_steps(
+        result.steps,
+        billing.offers(state, customer, result.version),
+        period.since,
+        period.until,
+      )
+  }
+
   if not state.customers.has(customer) { fail error.not_found() }
   Schedule.of(state.latest_version(), state.history(customer), period)
 }
