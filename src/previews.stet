@@ -4,8 +4,10 @@ import format { Flat }
 import json { Json }
 import time { Date }
 import server/http { Request }
+import server/saved_state { Tx }
 import server/verbs { Verbs }
 import ./access { Analyst }
+import ./billing
 import ./publishing
 import ./staging { Day, Offer }
 import ./state { State }
@@ -23,16 +25,22 @@ type OnlyJson = Text where it == "json", "must be json"
 data Wanted { customer: Named, since: Date?, until: Date?, format: OnlyJson = "json" }
 Wanted is http.Query { null_is_none = false }
 
-data Preview is Json { revision: Int, schedule: Flat<Schedule> }
+pub data Preview is Json { revision: Int, schedule: Flat<Schedule> }
 
 fn show(_: Analyst, request: Request, id: Str, wanted: Wanted) -> Preview {
+  claim before preview(_, draft_id, customer, asked, _) {
+    draft_id == id and customer == wanted.customer and asked.is_as_given(wanted.since, wanted.until)
+  }
+
   turns.read_today(request, (state, today) => {
     period = Period.of(wanted.since, wanted.until, today)
     preview(state, id, wanted.customer, period, today.day_number())
   })
 }
 
-fn preview(state: State, id: Str, customer: Str, period: Period, today: Day) -> Preview {
+pub fn preview(state: State, id: Str, customer: Str, period: Period, today: Day) -> Preview {
+  claim if succeeds { state.drafts.row(id)?.revision == result.revision }
+
   draft = error.found(state.drafts.get(id))
   terms = error.found(state.customers.get(customer))
   publishing.check_publishable(state, draft, today)
@@ -40,4 +48,41 @@ fn preview(state: State, id: Str, customer: Str, period: Period, today: Day) -> 
   history = state.history(customer) + [Offer { sheet: draft.sheet, notice: terms.notice(today) }]
   schedule = Schedule.of(state.latest_version() + 1, history, period)
   Preview { revision: draft.revision, schedule: Flat(schedule) }
+}
+
+// Nothing calls this. It proves that a preview is the schedule that publishing at that moment
+// gives, and that it's refused just when either of those would be.
+pub fn a_preview_comes_true(
+  state: State,
+  tx: Tx,
+  id: Str,
+  revision: Int,
+  customer: Str,
+  period: Period,
+) -> ProofOnly<Bool> fails nothing {
+  proved require state.is_valid() and state.drafts.row(id)?.revision == revision
+  claim result
+
+  shown: Preview? = preview(state, id, customer, period, staging.day_of(tx.now)) catch _ { none }
+  var after = copy state
+
+  // allow(lost-edit): this only asks what publishing would do
+  _ = publishing.publish_revision(edit after, tx, id, revision) catch _ {
+    return proof_only(shown is none)
+  }
+
+  proof earlier_offers_stay(state, after, customer, state.latest_version())
+  given = switches.schedule(after, customer, period) catch _ { return proof_only(shown is none) }
+  proof_only(shown is some(foretold) and identical(foretold.schedule.value, given))
+}
+
+proof fn earlier_offers_stay(before: State, after: State, customer: Str, last: Int) {
+  require every version in 1..=last {
+    identical(after.publications.row(version), before.publications.row(version))
+      and after.notices.row((customer, version)) == before.notices.row((customer, version))
+  }
+
+  claim identical(billing.offers(after, customer, last), billing.offers(before, customer, last))
+
+  if last > 0 { earlier_offers_stay(before, after, customer, last - 1) }
 }

@@ -23,7 +23,7 @@ pub fn add_routes(edit router: http.Router<Text>) {
 
 data Approval is Json { revision: Int }
 
-data PublicationView is Json {
+pub data PublicationView is Json {
   version: Int,
   title: Text,
   author: Text,
@@ -69,7 +69,7 @@ pub fn check_publishable(state: State, draft: Draft, today: Day) {
   state.check_clock(today)
 }
 
-fn publish_revision(edit state: State, tx: Tx, id: Str, reviewed: Int) -> PublicationView {
+pub fn publish_revision(edit state: State, tx: Tx, id: Str, reviewed: Int) -> PublicationView {
   spec was = old state
   spec next = was.latest_version() + 1
   spec day = staging.day_of(tx.now)

@@ -4,7 +4,7 @@ import time { Date }
 import ./decks { is_deck, row_on }
 import ./edits { Edits }
 import ./ranges
-import ./sheets { Digits, Sheet }
+import ./sheets { Digits, Rate, Sheet }
 import ./deck_edits { is_edited }
 import ./staging { Day, Offer }
 import ./tree { next_below_is_in_range, Tree }
@@ -131,7 +131,10 @@ pub fn steps_of(history: [Offer], since: Day, until: Day, max_rows: Int) -> List
       if last < other < day { not days.has(other) }
     }
 
-    proof a_deck_lasts(before, history, last, day - 1)
+    prove every prefix: Digits { before.get(prefix) == row_on(history, prefix, day - 1) } by {
+      a_row_lasts(history, prefix, last, day - 1)
+    }
+
     differences = by_day.get(day) else continue
     after = edits.applied(before, differences)
     prove is_deck(after, history, day)
@@ -157,19 +160,53 @@ spec fn are_days_edits(found: Edits?, history: [Offer], tree: Tree, day: Day) ->
     }
 }
 
-proof fn a_deck_lasts(deck: Sheet, history: [Offer], from: Day, to: Day) {
-  require from <= to, is_deck(deck, history, from)
-  require every day: Day, prefix: Digits {
+proof fn a_row_lasts(history: [Offer], prefix: Digits, from: Day, to: Day) {
+  require from <= to
+  require every day: Day {
     if from < day <= to { not is_edited(history, prefix, day) }
   }
 
-  claim is_deck(deck, history, to)
+  claim row_on(history, prefix, to) == row_on(history, prefix, from)
   decreases to - from
 
   if from < to {
-    a_deck_lasts(deck, history, from, to - 1)
-    prove every prefix: Digits { deck.get(prefix) == row_on(history, prefix, to) } by {
-      prove not is_edited(history, prefix, to)
-    }
+    a_row_lasts(history, prefix, from, to - 1)
+    prove not is_edited(history, prefix, to)
+  }
+}
+
+// The row that a switch has for a prefix, if it began with `first` and has applied the steps that
+// are due by this day.
+spec fn replayed(steps: [Step], prefix: Digits, first: Rate?, day: Day) -> Rate? {
+  step = steps.last() else return first
+  if step.date.day_number() <= day {
+    if step.edits.set.first_where(one => one.prefix == "{prefix}") is some(row) { return row.rate }
+    if any removed in step.edits.remove { removed == "{prefix}" } { return none }
+  }
+
+  replayed(steps[..steps.size - 1], prefix, first, day)
+}
+
+pub proof fn the_steps_reproduce_each_deck(
+  steps: [Step],
+  history: [Offer],
+  eve: Day,
+  since: Day,
+  until: Day,
+  prefix: Digits,
+  day: Day,
+) {
+  require since == eve + 1, eve <= until, eve <= day, are_the_steps(steps, history, since, until)
+  claim replayed(steps, prefix, row_on(history, prefix, eve), day)
+    == row_on(history, prefix, min(day, until))
+
+  if steps.last() is some(step) {
+    due = step.date.day_number()
+    earlier = steps[..steps.size - 1]
+    prove every one in earlier { one.date.day_number() < due }
+    the_steps_reproduce_each_deck(earlier, history, eve, since, due - 1, prefix, day)
+    if due <= day { a_row_lasts(history, prefix, due, min(day, until)) }
+  } else {
+    a_row_lasts(history, prefix, eve, min(day, until))
   }
 }
