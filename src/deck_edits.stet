@@ -94,14 +94,6 @@ spec fn bill_alike(one: [Offer], other: [Offer], number: Digits) -> Bool {
   }
 }
 
-proof fn one_more_offer(kept: [Offer], history: [Offer], rates: [Rate?], at: Size, number: Digits) {
-  require at < history.size,
-    decks.are_prices(rates, history, number),
-    bill_alike(kept, history[..at], number)
-  claim bill_alike(kept + [history[at]], history[..at + 1], number)
-  claim if repeats(history, rates, at) { bill_alike(kept, history[..at + 1], number) }
-}
-
 fn paid_around(history: [Offer], number: Digits, rates: [Rate?], days: [Day]) -> List<Overnight> {
   proved require decks.are_prices(rates, history, number)
   claim result.size == days.size
@@ -113,7 +105,6 @@ fn paid_around(history: [Offer], number: Digits, rates: [Rate?], days: [Day]) ->
     invariant decks.are_prices(offered, offers, number)
     invariant bill_alike(offers, history[..at], number)
 
-    proof one_more_offer(offers, history, rates, at, number)
     if not repeats(history, rates, at) {
       offers.push(offer)
       offered.push(rates[at])
@@ -122,7 +113,6 @@ fn paid_around(history: [Offer], number: Digits, rates: [Rate?], days: [Day]) ->
 
   var paid = List<Overnight>()
   for done, day in days {
-    invariant paid.size == done
     invariant every i in 0..done { paid[i].is_paid(history, number, days[i]) }
 
     paid.push(Overnight {
@@ -174,7 +164,6 @@ pub fn edits_by_day(history: [Offer], tree: Tree, days: [Day], max_rows: Int) ->
 
   var by_day = Map<Day, Edits>(), rows = 0
   for parent, children in tree.children {
-    invariant are_true(by_day, history)
     invariant every done in tree.prefixes {
       _rest.has(nearest_shorter(tree.prefixes, done)) or has_edits_of(by_day, history, done, days)
     }
@@ -196,6 +185,7 @@ pub fn edits_by_day(history: [Offer], tree: Tree, days: [Day], max_rows: Int) ->
         invariant are_true(by_day, history) and includes(by_day, before_prefix)
         invariant has_edits_of(by_day, history, prefix, days[..at])
 
+        // On both days, a prefix without a row would cost what its parent does.
         proof decks.falls_back_to_parent(history, tree, prefix, days[at])
         proof decks.falls_back_to_parent(history, tree, prefix, days[at] - 1)
         prove decks.row(paid.now, fallbacks[at].now) == row_on(history, prefix, days[at])

@@ -76,7 +76,6 @@ pub fn deck_on(history: [Offer], day: Day) -> Sheet {
 
   offers = staging.in_play(history, since: day, until: day)
   deck = deck_from(offers, tree_of(offers), day)
-  prove is_deck(deck, history, day)
   prove every number: Digits { price(deck, number) == billed(history, number, day) } by {
     a_deck_prices_as_billed(deck, history, day, number)
   }

@@ -112,7 +112,6 @@ pub fn a_deck_shows_nothing_else(
   proved require look_alike(one, other, customer)
   claim result
 
-  proof same_offers(one, other, customer, one.publications.size())
   first = outcome(() => switches.deck(one, customer, date))
   second = outcome(() => switches.deck(other, customer, date))
   proof_only(identical(first, second))
@@ -127,7 +126,6 @@ pub fn a_schedule_shows_nothing_else(
   proved require look_alike(one, other, customer)
   claim result
 
-  proof same_offers(one, other, customer, one.publications.size())
   first = outcome(() => switches.schedule(one, customer, period))
   second = outcome(() => switches.schedule(other, customer, period))
   proof_only(identical(first, second))

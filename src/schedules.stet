@@ -169,10 +169,7 @@ proof fn a_row_lasts(history: [Offer], prefix: Digits, from: Day, to: Day) {
   claim row_on(history, prefix, to) == row_on(history, prefix, from)
   decreases to - from
 
-  if from < to {
-    a_row_lasts(history, prefix, from, to - 1)
-    prove not is_edited(history, prefix, to)
-  }
+  if from < to { a_row_lasts(history, prefix, from, to - 1) }
 }
 
 // The row that a switch has for a prefix, if it began with `first` and has applied the steps that

@@ -160,7 +160,6 @@ proof fn older_sheets_are_ignored(
 
   if at + 1 < history.size and history.last() is some(newest) {
     (earlier, eve) = (history[..history.size - 1], newest.notice.issued_on - 1)
-    prove identical(history[at..][..history.size - at - 1], earlier[at..])
     older_sheets_are_ignored(earlier, at, since, number, day, withdrawn_by)
     if day < newest.notice.increases_on {
       older_sheets_are_ignored(earlier, at, since, number, day, min(withdrawn_by, eve))
@@ -174,6 +173,8 @@ fn first_in_play(history: [Offer], since: Day) -> Size {
   var withdrawn_by: Int = since
   for at, offer in reverse history {
     invariant withdrawn_by <= since
+
+    // Each newer sheet that's still pending was issued after `withdrawn_by`.
     invariant every i in at..history.size {
       history[i].notice.increases_on <= since or withdrawn_by < history[i].notice.issued_on
     }
