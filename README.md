@@ -1,8 +1,8 @@
 # Calling Rate Sheet Notices
 
-An HTTP service that publishes wholesale phone rates by dialing prefix. The longest listed prefix prices a call, so adding or removing a prefix can raise a price that no row shows. Analysts draft a sheet, and its review uncovers those increases. When a manager publishes it, decreases apply at once, and increases after each customer's notice period. Customers fetch their own notices, and look up a number's rate on any date.
+An HTTP service that publishes wholesale phone rates by dialing prefix. The longest listed prefix prices a call, so adding or removing a prefix can raise a price that no row shows. Analysts draft a sheet, and its review uncovers those increases. When a manager publishes it, decreases apply at once, and increases after each customer's notice period. Customers fetch their own notices, look up a number's rate on any date, and load the deck of rates that they really pay into their switches.
 
-NOTES.md has the open questions, and the rules that SPEC.md leaves open.
+NOTES.md has the rules that must always hold, and those that SPEC.md leaves open.
 
 ## Running it
 
@@ -33,6 +33,8 @@ This publishes a sheet, and then one without its cheap prefix 447:
     call $ACME /customers/acme/notices/2
     call $ACME '/customers/acme/rate?number=447700900123'                  # still 0.01
     call $ACME '/customers/acme/rate?number=447700900123&date=2099-01-01'  # 0.05
+    call $ACME '/customers/acme/deck?format=csv'                           # still lists 447
+    call $ACME '/customers/acme/schedule?format=csv'                       # removes it in 8 days
 
 ## Routes
 Every route but `GET /healthz` needs a bearer token. A manager can do all that an analyst can, and both can read all that any customer can.
@@ -50,6 +52,7 @@ Every route but `GET /healthz` needs a bearer token. A manager can do all that a
 | | `POST /drafts/:id/edits` | Applies edits: rows to `set`, and prefixes to `remove` |
 | | `POST /drafts/:id/prune` | Removes its redundant prefixes |
 | | `GET /drafts/:id/review` | Shows its `edits`, the `changes` of price that they cause, and a `summary` |
+| | `GET /drafts/:id/preview?customer=…&since=…&until=…` | Gives its `revision`, and the `version` and `steps` of that customer's schedule if it were published now |
 | | `GET /sheets`, `GET /sheets/:version` | Lists the published sheets, and shows one's rates |
 | | `GET /customers` | Lists the customers |
 | Customer | `GET /customers/:customer` | Shows their `notice_days`, and the `earliest_increase_on` for a sheet that's published today |
@@ -57,6 +60,8 @@ Every route but `GET /healthz` needs a bearer token. A manager can do all that a
 | | `GET /customers/:customer/notices/:version` | Shows the `edits` from `previous_version`, and the dated `changes` |
 | | `GET /customers/:customer/notices/:version/sheet` | Shows the sheet that those edits lead to |
 | | `GET /customers/:customer/rate?number=…&date=…` | Gives the `rate`, or null if there's none. `date` defaults to today |
+| | `GET /customers/:customer/deck?date=…` | Gives the `date`, the `version` and all the `rates` that they pay then. `date` defaults to today |
+| | `GET /customers/:customer/schedule?since=…&until=…` | Gives the `version`, and the `steps` by which their deck changes. Both dates are included. `since` defaults to today, and `until` to no end |
 
 A list has `items` and `next`. Pass `next` as `?from=` for the following page, with a `limit` of up to 200.
 
@@ -69,7 +74,25 @@ Each of the `changes` is about the numbers that start with `prefix` and with non
 
 A sheet can list 250,000 prefixes, and there can be 100 drafts and 10,000 customers. Every published sheet stays in memory, at about 10 MB for the largest. The largest notice is 100 MB of JSON, and takes about 2 seconds.
 
-Notices, reviews and sheets are built four at a time, and callers take turns. One that has waited 100 seconds gets a 503 with the code `busy`, and should ask again. Lookups and writes don't wait for these.
+Notices, reviews, sheets, decks, schedules and previews are built four at a time, and callers take turns. One that has waited 100 seconds gets a 503 with the code `busy`, and should ask again. Lookups and writes don't wait for these.
+
+## Decks and schedules
+Notices and reviews compare published sheets. While notice periods overlap, a customer pays a mix of those, which is their *deck*. By longest prefix, it prices every number as their lookup does. It lists no redundant prefix, may hold a row that no sheet has, and can be longer than a sheet may be. `version` is that of their latest notice, whatever the date, or 0 if there's none.
+
+A schedule has a step for each day whose deck differs from the day before's. A step has its `date`, and the `edits` and `changes` between those two decks. Several steps that edit more than 250,000 rows in all get a 409 with the code `schedule_too_large`, so ask for fewer days. A single step is never refused for its size. A preview is also refused with `stale_draft`, `no_edits` or `clock_behind` where publishing would be.
+
+A deck and a schedule take `format=json`, the default, or `format=csv`. CSV always has its header, its lines end in CR LF, and its rates have six decimal places. A deck's header is `prefix,rate`. A schedule's is `effective_on,action,prefix,rate`, where `action` is `set`, or `remove` with an empty rate.
+
+After 30 daily sheets of 250,000 prefixes, with 1% of the rows changed in each, each of these routes takes 1 to 5 seconds for a customer on 30 days' notice. That grows with the number of sheets that are pending on the days asked for. The limit on edits doesn't count `except`. If one prefix above all the others changes daily too, that month's schedule is 170 MB of JSON, and takes 6 seconds and about 700 MB of the 1 GB that a request may use.
+
+### Keeping a switch in step
+1. Fetch today's deck, and the schedule since the day after the deck's `date`. If their `version`s differ, a sheet was published in between, so fetch both again.
+2. Load the deck. Apply each step's `edits` at 00:00 UTC on its `date`.
+3. Check the `version` through the day. When it changes, drop the steps that you've queued, and start again from 1.
+
+A sheet that's published later today can change today's deck and today's step, as well as later ones, and its decreases cover the whole day. So replace the whole deck, and don't apply today's new step on top of the old one. A step starts from yesterday's deck, so it doesn't undo an edit that you applied this morning, and it may be gone altogether. Only past days' decks and steps are final.
+
+`schedule?since=9999-12-31` is a cheap way to get the `version`. CSV doesn't have it, so check that it's the same before and after you fetch the two files.
 
 ## How sure it is
 ### Proved
@@ -88,6 +111,12 @@ Notices, reviews and sheets are built four at a time, and callers take turns. On
 - The `edits` are exactly the rows that differ, and applying such edits to the previous sheet gives exactly the new one.
 - Removing redundant prefixes changes no price, and leaves none that's redundant.
 
+**Decks, schedules and previews:**
+- A deck for any date prices every number exactly as that customer's lookup does, and lists no redundant prefix.
+- A schedule that's given has one step, in date order, for each day that was asked for whose deck differs from the day before's, and for no other. What's proved above of a review's `edits` and `changes` is true of each step and its two decks.
+- Applying those steps in order, to the deck for the day before `since`, reproduces each day's deck exactly.
+- A preview is exactly the schedule that publishing that draft at that moment gives the customer. A draft's preview is refused just when publishing it, or that schedule, would be.
+
 **Stored data,** for every route. These are checked on every write too:
 - A published sheet is the draft at the revision that's recorded as approved, and that draft began as the latest sheet. Every edit gives a draft a new revision.
 - Published sheets and notices never change, and a customer is never removed.
@@ -98,7 +127,7 @@ Notices, reviews and sheets are built four at a time, and callers take turns. On
 **Privacy:** the routes about a customer admit only that customer and staff. What they reply or refuse doesn't depend on a draft, a key, or another customer's terms or notices. The list of notices is the one exception: it's proved to hold only the customer's own, but that other customers' notices don't affect its paging is only tested.
 
 ### Where the proofs stop
-- They're about the functions that each handler calls. The handlers for a customer's reads and for publishing are proved to pass those the customer, number, date, version, draft and revision that were asked for. Signing in, reading the request and the clock, the other handlers, and sending the result as JSON are only tested.
+- They're about the functions that each handler calls. The handlers for a customer's reads, for previews and for publishing are proved to pass those the customer, number, dates, version, draft and revision that were asked for. Signing in, reading the request and the clock, the other handlers, and sending the result as JSON or CSV are only tested.
 - "Today" is the server's date. A clock that's set back is only noticed if it's before the last day on which anything was saved. Reads don't count.
 - They start from an empty store, and take the store's own code on trust. Nothing checks the rows that were saved by an earlier release, or changed by hand.
 - They say nothing of a call that panics, or of how long a reply takes.
@@ -111,5 +140,8 @@ Notices, reviews and sheets are built four at a time, and callers take turns. On
 - The staff's routes refuse a customer. A test also runs the server with and without another customer, their new terms or a draft, and compares all that a customer is sent.
 - Uploading, editing and pruning save the sheet that was asked for, and a review's `summary` has the right counts.
 - Thirty customers who ask for the largest notice together all get it, from a server with 2 GB.
+- A schedule is refused just when it has several steps and too many edits.
+- Rows, changes and CSV lines are in the order of their prefixes as text, and a step is the same as a review of its two decks in every detail.
+- A deck, a schedule and a preview each take under 10 seconds with 30 of the largest sheets pending. That script can't move the clock, so it publishes them on one day, with their increases due on 30.
 - A crash or a race never leaves a sheet half published.
-- Notices and lookups agree with a plain model over HTTP, as customers join and change their terms, and after a power cut.
+- Notices, lookups, decks and schedules agree with a plain model over HTTP, as customers join and change their terms, and after a power cut.

@@ -135,6 +135,20 @@ test "an increase that's taken back has no step" {
   })
 }
 
+test "a sheet that's published later today can change today's deck, and take away its step" {
+  with_server(() => {
+    zen = new_customer("zen", 0)
+    publish_edits(set("44", "1"))
+    publish_edits(set("44", "2"))
+    move_clock(day)
+    expect outline(own(zen, "schedule")) == ["2027-03-02: 44 increase 1 to 2"]
+
+    publish_edits(set("44", "1"))
+    expect own(zen, "schedule").body == `{"version":3,"steps":[]}`
+    expect own(zen, "deck").json_at("rates.0.rate") == "1.000000"
+  })
+}
+
 test "a late joiner has no rates until the day that they join" {
   with_server(() => {
     lower_44_and_raise_two_of_its_ranges()
