@@ -12,8 +12,10 @@ pub spec fn fallback_on(history: [Offer], prefix: Digits, day: Day) -> Rate? {
   if prefix >= 10 { billed(history, prefix / 10, day) } else { none }
 }
 
+// The row that a day's deck should have for a prefix. `deck_on` claims what follows for prices.
 pub spec fn row_on(history: [Offer], prefix: Digits, day: Day) -> Rate? {
-  row(billed(history, prefix, day), fallback_on(history, prefix, day))
+  paid = billed(history, prefix, day)
+  if paid != fallback_on(history, prefix, day) { paid } else { none }
 }
 
 pub spec fn is_deck(sheet: Sheet, history: [Offer], day: Day) -> Bool {
