@@ -1,7 +1,7 @@
 # Notes
 
 ## Open questions
-None.
+- **What if a named date comes before a customer's notice period ends?** The ticket says that increases take effect on the named date, but that would break rule 1. So the sheet is published, and that customer's increases wait for their notice period, as their notice shows. Other customers get the named date, and it's the one that `GET /sheets` shows. Should the manager be warned, or refused?
 
 ## What must always hold
 1. No number's price rises before my notice period ends, whatever edit caused the rise.
@@ -13,7 +13,9 @@ None.
 7. No other customer sees my notices, terms, deck or schedule, and no customer sees a draft.
 8. My deck for any date prices every number exactly as my lookup does.
 9. Applying my schedule's steps in order, to my deck for the day before `since`, reproduces each day's deck exactly.
-10. A preview is exactly the schedule that publishing that draft at that moment gives the customer.
+10. A preview is exactly the schedule that publishing that draft at that moment, with the same named date or none, gives the customer.
+11. If my notice has a named date, none of its increases reaches me before that date, whatever is published later.
+12. Naming a date never delays a decrease.
 
 ## Other rules
 - A prefix or a number is 1 to 15 digits in international form, with no "+" and no leading 0. A rate is the price of a minute, from 0 to 1,000,000, in the operator's one currency. One with more than 6 decimal places is refused, and not rounded.
@@ -27,6 +29,8 @@ None.
 - A request that gives a prefix twice, or removes one that the draft doesn't list, is refused as a whole.
 - Any analyst may edit any draft, and a manager may publish their own. Publishing removes the draft.
 - A draft with no edits can't be published. Nor can one that was begun before the latest sheet, since it would undo that sheet. To carry it over, send its review's `edits` to a new draft.
+- A named date holds back later sheets' increases even if its own sheet has none, and a change of notice period doesn't lift it. It can't be taken back, and it doesn't put off an increase that an earlier notice announced.
+- A named date that's out of range gets 400 before the draft is looked at, so before a 404 or a 409.
 - A list whose `from` can't be read as a cursor starts at its first page.
 - A notice period is 0 to 3,650 days. A name is 1 to 64 lower-case letters, digits, hyphens or underscores.
 - A customer can't be removed, so their past rates can always be looked up. Revoking their keys ends their access.
@@ -39,7 +43,7 @@ None.
 ### Settled questions
 SPEC.md leaves these open, and the owner has accepted each answer.
 - **Do customers have different prices?** No. There's one series of sheets, and only the notice period differs.
-- **When does a notice period end?** Dates are in UTC, and the day of publication doesn't count. With 7 days' notice, a sheet published at any time on March 1 raises prices on March 9. With 0 days, it raises them on March 2.
+- **When does a notice period end?** Dates are in UTC, and the day of publication doesn't count. With 7 days' notice, a sheet published at any time on March 1 raises prices on March 9. With 0 days, it raises them on March 2. A later date that's named for that sheet, or for an earlier one since the customer was added, extends the period to that date.
 - **Is it an increase when a number is left with no rate at all?** It waits for the notice period as one does, since losing a destination hurts at least as much. A number's first rate applies at once.
 - **What if a withdrawn number is priced again?** If that's by the day that the withdrawal is due, the withdrawal is called off, and a higher rate waits for its own notice period. Once the customer has gone a whole day with no rate for it, it's a new destination, and any rate applies at once.
 - **Should a review flag that as a hidden increase?** It doesn't. A review and a notice compare two sheets, so both call it a `new_destination`, dated that day, even for a customer who's still on the old rate.
