@@ -67,7 +67,7 @@ pub fn a_preview_comes_true(
   var after = copy state
 
   // allow(lost-edit): this only asks what publishing would do
-  _ = publishing.publish_revision(edit after, tx, id, revision) catch _ {
+  _ = publishing.publish_revision(edit after, tx, id, revision, none) catch _ {
     return proof_only(shown is none)
   }
 

@@ -1,7 +1,7 @@
 // The routes by which a manager publishes a draft, and staff read what was published.
 import error
 import json { Json }
-import time
+import time { Date }
 import server/http { Created, Reply, Request, Response }
 import server/saved_state { Tx }
 import server/verbs { Verbs }
@@ -13,6 +13,8 @@ import ./state { Approved, database, Draft, Publication, State }
 import ./turns
 import ./wire { SheetBody }
 
+const max_days_ahead = 120
+
 pub fn add_routes(edit router: http.Router<Text>) {
   router.read("GET /sheets", list)
   router.with(wire.whole_sheets, group => {
@@ -21,16 +23,19 @@ pub fn add_routes(edit router: http.Router<Text>) {
   })
 }
 
-data Approval is Json { revision: Int }
+data Approval is Json { revision: Int, increases_on: Date? }
 
-pub data PublicationView is Json {
+pub data PublicationView {
   version: Int,
   title: Text,
   author: Text,
   published_by: Text,
-  published_on: time.Date,
+  published_on: Date,
+  increases_on: Date?,
   prefixes: Int,
 }
+
+pub PublicationView is Json { writes_null = true }
 
 fn view(version: Int, publication: Publication) -> PublicationView {
   PublicationView {
@@ -38,19 +43,30 @@ fn view(version: Int, publication: Publication) -> PublicationView {
     title: publication.title,
     author: publication.author,
     published_by: publication.published_by,
-    published_on: time.Date.from_day_number(publication.published_on),
+    published_on: Date.from_day_number(publication.published_on),
+    increases_on: publication.increases_on.map(day => Date.from_day_number(day)),
     prefixes: publication.sheet.size,
   }
 }
 
 fn publish_draft(manager: Manager, request: Request, id: Str, approval: Approval) -> Response {
-  claim before publish_revision(_, _, draft_id, reviewed) {
-    draft_id == id and reviewed == approval.revision
+  claim before publish_revision(_, _, draft_id, reviewed, named) {
+    draft_id == id and reviewed == approval.revision and named == approval.increases_on
   }
 
   database.write(request, manager.caller, (state, tx) => {
-    Created(publish_revision(edit state, tx, id, approval.revision)).respond()
+    Created(publish_revision(edit state, tx, id, approval.revision, approval.increases_on))
+      .respond()
   })
+}
+
+pub fn named_day(increases_on: Date?, today: Day) -> Day? {
+  day = (try increases_on).day_number()
+  if day <= today or day > today + max_days_ahead {
+    fail error.bad_request("increases_on must be 1 to {max_days_ahead} days after today")
+  }
+
+  day
 }
 
 pub fn check_publishable(state: State, draft: Draft, today: Day) {
@@ -69,10 +85,17 @@ pub fn check_publishable(state: State, draft: Draft, today: Day) {
   state.check_clock(today)
 }
 
-pub fn publish_revision(edit state: State, tx: Tx, id: Str, reviewed: Int) -> PublicationView {
+pub fn publish_revision(
+  edit state: State,
+  tx: Tx,
+  id: Str,
+  reviewed: Int,
+  increases_on: Date?,
+) -> PublicationView {
   spec was = old state
   spec next = was.latest_version() + 1
   spec day = staging.day_of(tx.now)
+  spec asked = increases_on.map(date => date.day_number())
 
   // A draft is refused for these reasons, and for no other.
   claim succeeds
@@ -80,21 +103,24 @@ pub fn publish_revision(edit state: State, tx: Tx, id: Str, reviewed: Int) -> Pu
       and stored.revision == reviewed
       and stored.base_version == next - 1
       and stored.sheet.value != billing.sheet_at(was, next - 1)
-      and was.latest_day <= day)
+      and was.latest_day <= day
+      and if asked is some(wanted) { 1 <= wanted - day <= 120 })
 
   claim if succeeds and was.drafts.row(id) is some(stored) {
     state.latest_version() == next and identical(billing.sheet_at(state, next), stored.sheet.value)
   }
 
-  // Each customer's notice is as long as their terms say, and no longer.
+  // Each customer's notice is as long as their terms and the named date say, and no longer.
   claim if succeeds {
     every name: Text {
       if was.customers.row(name) is some(terms) {
-        state.notices.row((name, next)) == terms.notice(day)
+        state.notices.row((name, next)) == terms.held_until(asked).notice(day)
       }
     }
   }
 
+  today = staging.day_of(tx.now)
+  named = named_day(increases_on, today)
   draft = error.found(state.drafts.get(id))
   if draft.revision != reviewed {
     fail error.conflict(
@@ -103,7 +129,6 @@ pub fn publish_revision(edit state: State, tx: Tx, id: Str, reviewed: Int) -> Pu
     )
   }
 
-  today = staging.day_of(tx.now)
   check_publishable(state, draft, today)
   version = state.latest_version() + 1
   publication = Publication {
@@ -113,9 +138,11 @@ pub fn publish_revision(edit state: State, tx: Tx, id: Str, reviewed: Int) -> Pu
     published_on: today,
     sheet: draft.sheet,
     approved: Approved { draft_id: id, revision: reviewed },
+    increases_on: named,
   }
 
   state.publications.insert(version, publication)
+  if named is some(until) { state.hold_increases(until) }
   state.notify_all(today)
   state.drafts.remove(id)
   view(version, publication)

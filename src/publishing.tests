@@ -1,7 +1,9 @@
+import json
 import tasks
-import server/scenarios
+import server/scenarios { day, kill, move_clock, start, TestClient }
 import ./scenes {
-  edited_draft, manager, new_analyst, new_customer, new_draft, publish, set, with_server,
+  edited_draft, manager, new_analyst, new_customer, new_draft, publish, publish_edits, rate, set,
+  with_a_mixed_draft, with_server,
 }
 
 with scenarios
@@ -61,5 +63,140 @@ test "an edit that races with publishing is never published unseen" {
     if statuses[0] == 201 {
       expect manager().get("/sheets/1").json_at("rates.0.rate") == "1.000000"
     }
+  })
+}
+
+fn notice(customer: TestClient, version: Int) -> scenarios.Reply {
+  customer.get("/customers/{customer.name}/notices/{version}")
+}
+
+fn earliest_increase(customer: TestClient) -> Text {
+  customer.get("/customers/{customer.name}").text_at("earliest_increase_on")
+}
+
+test "increases and withdrawals wait for a named date, and decreases don't" {
+  restarts = each(false, true)
+  with_a_mixed_draft((acme, zen, draft) => {
+    expect publish(draft, "2027-04-01").text_at("increases_on") == "2027-04-01"
+    if restarts {
+      kill()
+      start([])
+    }
+
+    sheets = manager().get("/sheets")
+    expect sheets.json_at("items.0.increases_on") == "null"
+    expect sheets.text_at("items.1.increases_on") == "2027-04-01"
+    for customer in [acme, zen] {
+      told = notice(customer, 2)
+      expect told.text_at("increases_on") == "2027-04-01" and told.int_at("changes.size") == 3
+      for at, change in [
+        "44 [447] decrease false 0.030000 2027-03-02",
+        "447 [] increase true 0.030000 2027-04-01",
+        "5 [] withdrawn false null 2027-04-01",
+      ] {
+        fields = ["prefix", "except", "kind", "hidden", "new_rate", "effective_on"]
+        shown = fields.map(field => told.json_at("changes.{at}.{field}").replace("\"", ""))
+        expect shown.join(" ") == change
+      }
+
+      expect rate(customer, "4420", "2027-03-02") == "0.030000"
+      expect rate(customer, "4477", "2027-03-31") == "0.010000"
+      expect rate(customer, "4477", "2027-04-01") == "0.030000"
+      expect rate(customer, "55", "2027-03-31") == "0.020000"
+      expect rate(customer, "55", "2027-04-01") == "null"
+    }
+  })
+}
+
+test "a later sheet waits for a named date, even if it names an earlier one" {
+  named: Str? = each(none, some("2027-03-20"))
+  with_a_mixed_draft((acme, zen, draft) => {
+    expect publish(draft, "2027-04-01").status() == 201
+    move_clock(day * 3)
+    for customer in [acme, zen] { expect earliest_increase(customer) == "2027-04-01" }
+
+    reply = publish(edited_draft(manager(), set("44", "0.04")), named)
+    expect reply.json_at("increases_on") == json.encode(named)
+    for customer in [acme, zen] {
+      expect notice(customer, 3).text_at("increases_on") == "2027-04-01"
+      expect rate(customer, "4420", "2027-03-31") == "0.030000"
+      expect rate(customer, "4477", "2027-03-31") == "0.010000"
+      for number in ["4420", "4477"] { expect rate(customer, number, "2027-04-01") == "0.040000" }
+    }
+  })
+}
+
+test "two sheets' increases each come on their own named date" {
+  with_a_mixed_draft((acme, zen, draft) => {
+    expect publish(draft, "2027-04-01").status() == 201
+    move_clock(day * 3)
+    publish_edits(set("44", "0.04"), "2027-05-01")
+    for customer in [acme, zen] {
+      days = ["2027-03-31", "2027-04-01", "2027-04-30", "2027-05-01"]
+      expect days.map(date => rate(customer, "4477", date))
+        == ["0.010000", "0.030000", "0.030000", "0.040000"]
+    }
+  })
+}
+
+test "a named date doesn't affect a customer who's added afterwards" {
+  with_a_mixed_draft((_, _, draft) => {
+    expect publish(draft, "2027-04-01").status() == 201
+    move_clock(day * 2)
+    late = new_customer("late", 7)
+    expect late.get("/customers/late/deck").json_at("rates") == `[{"prefix":"44","rate":0.030000}]`
+    expect earliest_increase(late) == "2027-03-12"
+
+    publish_edits(set("44", "0.04"))
+    expect rate(late, "4420", "2027-03-12") == "0.040000"
+  })
+}
+
+test "a named date doesn't cut a notice period short" {
+  with_a_mixed_draft((acme, zen, draft) => {
+    expect publish(draft, "2027-03-03").text_at("increases_on") == "2027-03-03"
+    expect notice(zen, 2).text_at("increases_on") == "2027-03-03"
+    expect notice(acme, 2).text_at("increases_on") == "2027-03-10"
+    expect rate(acme, "4477", "2027-03-09") == "0.010000"
+  })
+}
+
+test "new terms don't lift a named date" {
+  with_a_mixed_draft((acme, _, draft) => {
+    expect publish(draft, "2027-04-01").status() == 201
+    expect manager().patch("/customers/acme", `{"notice_days":0}`).status() == 200
+    publish_edits(set("44", "0.04"))
+    expect rate(acme, "4477", "2027-03-31") == "0.010000"
+  })
+}
+
+test "a named date is a date, and 1 to 120 days ahead" {
+  with_a_mixed_draft((acme, _, draft) => {
+    paths = [draft, "/sheets", "/customers"]
+    before = paths.map(path => manager().get(path).body)
+    for date in [
+      "2027-03-02", "2027-07-01", "2027-02-30", "2027-03-01", "", "2027-04-01T00:00:00Z",
+    ] {
+      expect publish(draft, date).status() == 400
+    }
+
+    for (path, body) in [
+      (draft, `{"revision":2,"increases_on":20910}`),
+      ("/drafts/unknown", `{"revision":2,"increases_on":"2027-03-02"}`),
+    ] {
+      expect manager().post("{path}/publish", body).status() == 400
+    }
+
+    expect paths.map(path => manager().get(path).body) == before
+    expect publish(draft, "2027-06-30").status() == 201
+    expect earliest_increase(acme) == "2027-06-30"
+  })
+}
+
+test "a null date is the same as none" {
+  with_a_mixed_draft((acme, _, draft) => {
+    reply = manager().post("{draft}/publish", `{"revision":2,"increases_on":null}`)
+    expect reply.json_at("increases_on") == "null"
+    expect notice(acme, 2).text_at("increases_on") == "2027-03-10"
   })
 }

@@ -1,7 +1,7 @@
 // Helpers for the tests that run the real server on a simulated network, disk and clock. Each
 // scene starts on 2027-03-01, just after 09:00 UTC.
 import json
-import server/scenarios { Reply, TestClient, as_user }
+import server/scenarios { Reply, TestClient, as_user, day, move_clock }
 import ./main
 import ./sheets { Rate }
 import ./switches { Schedule }
@@ -57,13 +57,28 @@ pub fn edited_draft(analyst: TestClient, edits: Str) -> Text {
   draft
 }
 
-pub fn publish(draft: Str) -> Reply {
-  revision = manager().get(draft).int_at("revision")
-  manager().post("{draft}/publish", json.object().put("revision", revision).finish())
+pub fn publish(draft: Str, increases_on: Str? = none) -> Reply {
+  var approval = json.object().put("revision", manager().get(draft).int_at("revision"))
+  if increases_on is some(date) { approval = approval.put("increases_on", date) }
+  manager().post("{draft}/publish", approval.finish())
 }
 
-pub fn publish_edits(edits: Str) {
-  expect publish(edited_draft(manager(), edits)).status() == 201
+pub fn publish_edits(edits: Str, increases_on: Str? = none) {
+  expect publish(edited_draft(manager(), edits), increases_on).status() == 201
+}
+
+// On March 1, acme is added on 7 days' notice and zen on 0, and a sheet is published. On March 2,
+// a draft lowers 44, removes the cheaper 447, and withdraws 5. The scene gets acme, zen and that.
+pub fn with_a_mixed_draft(scene: fn(TestClient, TestClient, Str)) {
+  with_server(() => {
+    (acme, zen) = (new_customer("acme", 7), new_customer("zen", 0))
+    publish_edits(
+      `{"set":[{"prefix":"44","rate":0.05},{"prefix":"447","rate":0.01},{"prefix":"5","rate":0.02}]}`
+    )
+    move_clock(day)
+    edits = `{"set":[{"prefix":"44","rate":0.03}],"remove":["447","5"]}`
+    scene(acme, zen, edited_draft(manager(), edits))
+  })
 }
 
 // Returns the customer's rate as JSON, which is null if there's none.

@@ -19,7 +19,7 @@ pub type NoticeDays = Int where 0 <= it <= 3_650
 pub data Notice { issued_on: Day, increases_on: Int } where issued_on < increases_on
 
 // What a customer has been promised. The day `no_increase_before` carries an earlier notice period
-// over a change of terms.
+// over a change of terms, and a sheet's named date over to the sheets that follow it.
 pub data Terms { notice_days: NoticeDays, no_increase_before: Int = 0 }
 
 // The day of issue is partly over, so it doesn't count toward the notice period.
@@ -42,6 +42,12 @@ pub fn Terms.with_notice_days(self, notice_days: NoticeDays, today: Day) -> Term
   }
 
   Terms { notice_days, no_increase_before: @notice(today).increases_on }
+}
+
+// The terms once a sheet has named a day for its increases. That never shortens a notice period.
+pub fn Terms.held_until(self, named: Day?) -> Terms {
+  day = named else return self
+  Terms { ..self, no_increase_before: max(@no_increase_before, day) }
 }
 
 // A sheet, as one customer was told of it. Their history lists these, oldest first.

@@ -44,6 +44,7 @@ pub data Publication {
   published_on: Day,
   sheet: Frozen<Sheet>,
   approved: Approved? = none,  // only none for a sheet that's older than this field
+  increases_on: Day? = none,   // the date that the manager named, which a notice period may outlast
 }
 
 pub type State {
@@ -113,6 +114,12 @@ pub fn State.date_change(self, tx: Tx) -> Day {
   today = staging.day_of(tx.now)
   @check_clock(today)
   today
+}
+
+// Only those who are customers now are held to the date, since a newcomer has no increase pending.
+pub fn State.hold_increases(edit self, until: Day) {
+  customers = @customers.all().to_list()
+  for (name, terms) in customers { @customers.put(name, terms.held_until(until)) }
 }
 
 // Gives a customer notice of the latest sheet.
@@ -268,6 +275,12 @@ pub State is saved_state.Stored {
     )
     proved require kept_period
 
+    kept_named = tx.keeps_rule(
+      "a notice waits for its sheet's named date",
+      waits_for_named_date(before, after),
+    )
+    proved require kept_named
+
     kept_promise = tx.keeps_rule(
       "new terms never bring an increase forward",
       terms_keep_promise(before, after, today),
@@ -352,6 +365,18 @@ fn gives_full_notice(before: State, after: State, today: Day) -> Bool {
       and after.customers.get(name) is some(terms)
       and notice.increases_on - today > terms.notice_days
       and notice.increases_on >= terms.no_increase_before
+  })
+}
+
+// A customer's terms have to record the date too, or a later sheet could bring it forward.
+fn waits_for_named_date(before: State, after: State) -> Bool {
+  after.notices.all_changes(before.notices, ((name, version), _, new_notice) => {
+    named = after.publications.get(version)?.increases_on else return true
+    not before.customers.has(name)
+      or (new_notice is some(notice)
+        and notice.increases_on >= named
+        and after.customers.get(name) is some(terms)
+        and terms.no_increase_before >= named)
   })
 }
 

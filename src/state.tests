@@ -164,6 +164,21 @@ test "a notice waits out a period that has been shortened" {
     == "a notice gives the customer's whole notice period"
 }
 
+fn to_naming(named: Day, increases_on: Day, no_increase_before: Day) -> Text {
+  to_manager(state => {
+    state.publications.insert(2, Publication { ..publication(), increases_on: named })
+    state.notices.insert(("acme", 2), Notice { issued_on: today, increases_on })
+    state.customers.put("acme", Terms { notice_days: 7, no_increase_before })
+  })
+}
+
+test "a named date is in each customer's notice, and in their terms" {
+  (named, too_soon) = (today + 30, "a notice waits for its sheet's named date")
+  expect to_naming(named, named, named) == ""
+  expect to_naming(named, named - 1, named - 1) == too_soon
+  expect to_naming(named, named, named - 1) == too_soon
+}
+
 test "a notice isn't added for any sheet but the latest" {
   notice = Notice { issued_on: today, increases_on: today + 20 }
   for version in [0, 2] {
