@@ -22,27 +22,45 @@ pub fn add_routes(edit router: http.Router<Text>) {
 type Named = Text where not it.is_empty(), "is needed"
 type OnlyJson = Text where it == "json", "must be json"
 
-data Wanted { customer: Named, since: Date?, until: Date?, format: OnlyJson = "json" }
+data Wanted {
+  customer: Named,
+  since: Date?,
+  until: Date?,
+  increases_on: Date?,
+  format: OnlyJson = "json",
+}
+
 Wanted is http.Query { null_is_none = false }
 
 pub data Preview is Json { revision: Int, schedule: Flat<Schedule> }
 
 fn show(_: Analyst, request: Request, id: Str, wanted: Wanted) -> Preview {
-  claim before preview(_, draft_id, customer, asked, _) {
-    draft_id == id and customer == wanted.customer and asked.is_as_given(wanted.since, wanted.until)
+  claim before preview(_, draft_id, customer, asked, named, _) {
+    draft_id == id
+      and customer == wanted.customer
+      and asked.is_as_given(wanted.since, wanted.until)
+      and named == wanted.increases_on
   }
 
   turns.read_today(request, (state, today) => {
     period = Period.of(wanted.since, wanted.until, today)
-    preview(state, id, wanted.customer, period, today.day_number())
+    preview(state, id, wanted.customer, period, wanted.increases_on, today.day_number())
   })
 }
 
-pub fn preview(state: State, id: Str, customer: Str, period: Period, today: Day) -> Preview {
+pub fn preview(
+  state: State,
+  id: Str,
+  customer: Str,
+  period: Period,
+  increases_on: Date?,
+  today: Day,
+) -> Preview {
   claim if succeeds { state.drafts.row(id)?.revision == result.revision }
 
+  named = publishing.named_day(increases_on, today)
   draft = error.found(state.drafts.get(id))
-  terms = error.found(state.customers.get(customer))
+  terms = error.found(state.customers.get(customer)).held_until(named)
   publishing.check_publishable(state, draft, today)
 
   history = state.history(customer) + [Offer { sheet: draft.sheet, notice: terms.notice(today) }]
@@ -51,7 +69,7 @@ pub fn preview(state: State, id: Str, customer: Str, period: Period, today: Day)
 }
 
 // Nothing calls this. It proves that a preview is the schedule that publishing at that moment
-// gives, and that it's refused just when either of those would be.
+// gives, with the same date or none, and that it's refused just when either of those would be.
 pub fn a_preview_comes_true(
   state: State,
   tx: Tx,
@@ -59,15 +77,17 @@ pub fn a_preview_comes_true(
   revision: Int,
   customer: Str,
   period: Period,
+  increases_on: Date?,
 ) -> ProofOnly<Bool> fails nothing {
   proved require state.is_valid() and state.drafts.row(id)?.revision == revision
   claim result
 
-  shown: Preview? = preview(state, id, customer, period, staging.day_of(tx.now)) catch _ { none }
+  today = staging.day_of(tx.now)
+  shown: Preview? = preview(state, id, customer, period, increases_on, today) catch _ { none }
   var after = copy state
 
   // allow(lost-edit): this only asks what publishing would do
-  _ = publishing.publish_revision(edit after, tx, id, revision, none) catch _ {
+  _ = publishing.publish_revision(edit after, tx, id, revision, increases_on) catch _ {
     return proof_only(shown is none)
   }
 

@@ -2,7 +2,7 @@ import tasks
 import server/scenarios { day, move_clock }
 import ./scenes {
   edited_draft, manager, new_analyst, new_customer, new_draft, outline, publish, publish_edits, set,
-  with_server,
+  with_a_mixed_draft, with_server,
 }
 
 with scenarios
@@ -30,6 +30,41 @@ test "a preview shows the increase that a review calls a new destination" {
     expect publish(draft).status() == 201
     after = acme.get("/customers/acme/schedule")
     expect after.int_at("version") == 3 and after.json_at("steps") == shown.json_at("steps")
+  })
+}
+
+test "a preview with a named date is the schedule that publishing with it gives" {
+  with_a_mixed_draft((acme, _, draft) => {
+    path = "{draft}/preview?customer=acme"
+    shown = manager().get("{path}&increases_on=2027-04-01")
+    expect shown.int_at("version") == 2
+    expect outline(shown) == [
+      "2027-03-02: 44 decrease 0.05 to 0.03",
+      "2027-04-01: 447 increase 0.01 to 0.03, 5 withdrawn 0.02 to none",
+    ]
+
+    expect shown.json_at("steps.0.edits") == `{"set":[{"prefix":"44","rate":0.030000}],"remove":[]}`
+    expect shown.json_at("steps.1.edits") == `{"set":[],"remove":["447","5"]}`
+
+    // With no date, or one in the notice period, the increases come when that period ends.
+    for rest in ["", "&increases_on=2027-03-03"] {
+      expect manager().get(path + rest).text_at("steps.1.date") == "2027-03-10"
+    }
+
+    expect publish(draft, "2027-04-01").status() == 201
+    expect acme.get("/customers/acme/schedule").json_at("steps") == shown.json_at("steps")
+  })
+}
+
+test "a preview's named date has the limits that publishing has" {
+  with_a_mixed_draft((_, _, draft) => {
+    for date in ["2027-03-02", "2027-07-01", "2027-02-30", ""] {
+      for path in [draft, "/drafts/unknown"] {
+        expect manager().get("{path}/preview?customer=acme&increases_on={date}").status() == 400
+      }
+    }
+
+    expect manager().get("{draft}/preview?customer=acme&increases_on=2027-06-30").status() == 200
   })
 }
 
