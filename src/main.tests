@@ -67,19 +67,28 @@ test "no sequence of requests breaks a rule" (seed: request_search.Seed) {
 }
 
 test "whatever fails, a sheet is published with all of its notices or not at all" {
+  names_a_date = each(false, true)
+  approval = if names_a_date {
+    `{"revision":2,"increases_on":"2027-05-01"}`
+  } else {
+    `{"revision":2}`
+  }
+
   with_server(() => {
     clients = [new_customer("acme", 7), new_customer("zenith", 30)]
     draft = edited_draft(manager(), set("44", "1"))
     retried = manager().with_header("idempotency-key", "once")
-    reply = simulate(() => retried.post("{draft}/publish", `{"revision":2}`))
+    reply = simulate(() => retried.post("{draft}/publish", approval))
 
     published = manager().get("/sheets").int_at("items.size")
     if reply.end is :status(201) { expect published == 1 }
     for client in clients {
       expect client.get("/customers/{client.name}/notices").int_at("items.size") == published
+      earliest = client.get("/customers/{client.name}").text_at("earliest_increase_on")
+      expect (earliest == "2027-05-01") == (names_a_date and published == 1)
     }
 
-    expect retried.post("{draft}/publish", `{"revision":2}`).status() == 201
+    expect retried.post("{draft}/publish", approval).status() == 201
     expect manager().get("/sheets").int_at("items.size") == 1
   })
 }
@@ -101,6 +110,29 @@ test "a customer who joins while a sheet is published ends up with its prices" {
     had_first_sheet = acme.get("/customers/acme/notices/1").status() == 200
     expect rate(acme, "4420", "2027-03-08") == if had_first_sheet { "1.000000" } else { "2.000000" }
     expect rate(acme, "4420", "2027-03-09") == "2.000000"
+  })
+}
+
+test "a named date holds for just those who were customers first, whatever races with it" {
+  with_server(() => {
+    _ = new_customer("acme", 7)
+    publish_edits(set("44", "1"))
+    draft = edited_draft(manager(), set("44", "2"))
+    calls = [
+      manager()
+        .new_request("POST", "{draft}/publish", `{"revision":2,"increases_on":"2027-04-01"}`),
+      manager().new_request("POST", "/customers", `{"name":"late","notice_days":7}`),
+      manager().new_request("PATCH", "/customers/acme", `{"notice_days":0}`),
+    ]
+
+    statuses = simulate(only: [], () => tasks.map_index(3, i => calls[i].send().status()))
+    expect statuses == [201, 201, 200]
+
+    was_in_time = manager().get("/customers/late/notices/1").status() == 200
+    expect manager().get("/customers/late").text_at("earliest_increase_on")
+      == if was_in_time { "2027-04-01" } else { "2027-03-09" }
+    expect manager().get("/customers/acme").body
+      == `{"name":"acme","notice_days":0,"earliest_increase_on":"2027-04-01"}`
   })
 }
 

@@ -1,5 +1,5 @@
 // Runs the server beside a plain model of NOTES.md, with customers who join late and change their
-// notice periods. Nothing here calls the server's pricing code.
+// notice periods, and sheets that name dates. Nothing here calls the server's pricing code.
 import json { Json }
 import sim
 import server/scenarios { day, move_clock, power_loss, start, TestClient }
@@ -15,12 +15,19 @@ fn date(days_from_start: Int) -> Text { "2027-03-{(1 + days_from_start).zero_pad
 
 data Told { version: Int, sheet: Sheet, issued_on: Int, increases_on: Int }
 
-// `periods` has each notice period that they've had, and the day on which it began.
-data Account { client: TestClient, periods: List<(Int, Int)>, told: List<Told> = [] }
+// `periods` has each notice period that they've had, and the day on which it began. `named` has
+// each date that a sheet has named since they joined.
+data Account {
+  client: TestClient,
+  periods: List<(Int, Int)>,
+  named: List<Int> = [],
+  told: List<Told> = [],
+}
 
-// Each period has to pass, counted from the last day on which it applied.
+// Each named date has to come, and each period has to pass, counted from the last day on which it
+// applied.
 fn Account.earliest_increase(self, today: Int) -> Int {
-  var earliest = 0
+  var earliest = @named.max() else 0
   for at, (notice_days, _) in @periods {
     last_day = @periods.get(at + 1)?.1 else today
     earliest = max(earliest, last_day + notice_days + 1)
@@ -173,13 +180,14 @@ fn Account.check_schedule(self, since: Int, last_day: Int) {
 type Who = acme | acme2 | zenith
 type Gap = Int where 0 <= it <= 2
 type NoticeDays = Int where 0 <= it <= 6
+type DaysAhead = Int where 1 <= it <= 12
 
 // Some days pass, a customer joins or gets a new notice period, and then a sheet may be published.
-data Step { gap: Gap, who: Who, notice_days: NoticeDays, publishes: SampleSheet }
+data Step { gap: Gap, who: Who, notice_days: NoticeDays, publishes: SampleSheet, names: DaysAhead? }
 
 fn play(steps: [Step]) {
   var accounts = Map<Text, Account>(), latest = Sheet(), version = 0, today = 0
-  for Step { gap, who, notice_days, publishes } in steps {
+  for Step { gap, who, notice_days, publishes, names } in steps {
     move_clock(day * gap)
     today += gap
 
@@ -196,12 +204,18 @@ fn play(steps: [Step]) {
 
     (draft, sheet) = (new_draft(manager()), publishes.sheet())
     expect manager().put("{draft}/rates", json.encode(SheetBody.of(sheet))).status() == 200
-    preview = manager().get("{draft}/preview?customer={who.name}")
+    increases_on = names.map(ahead => date(today + ahead))
+    parameter = increases_on.map(on => "&increases_on={on}") else ""
+    preview = manager().get("{draft}/preview?customer={who.name}{parameter}")
     expect preview.status() == if sheet == latest { 409 } else { 200 }
-    expect publish(draft).status() == if sheet == latest { 409 } else { 201 }
+    expect publish(draft, increases_on).status() == if sheet == latest { 409 } else { 201 }
     if sheet != latest {
       (latest, version) = (sheet, version + 1)
-      for _, edit account in accounts { account.tell(version, sheet, today) }
+      for _, edit account in accounts {
+        if names is some(ahead) { account.named.push(today + ahead) }
+        account.tell(version, sheet, today)
+      }
+
       schedule = manager().get("/customers/{who.name}/schedule")
       expect json.decode<Schedule>(preview.body) == json.decode<Schedule>(schedule.body)
     }

@@ -1,5 +1,6 @@
 // Sends the largest sheets through each route of the built server, and checks that they're still
-// there after a kill, and that a crowd of customers can fetch them. Then it times a month of them.
+// there after a kill, and that a crowd of customers can fetch them. Then it times a month of them,
+// and names a date for as many customers as there can be.
 import exec
 import json { Json }
 import settings
@@ -9,6 +10,7 @@ import web
 
 const manager_token: Literal = "the-token-of-the-manager"
 const max_prefixes = 250_000
+const max_customers = 10_000
 
 // The longest prefixes that there are, since they take the most room and the most lookups.
 const first_prefix = 441_000_000_000_000
@@ -23,8 +25,9 @@ data Summary is Json { hidden_increases: Int }
 data Review is Json { summary: Summary }
 data Notice is Json { issued_on: time.Date, increases_on: time.Date, edits: Edits }
 data Answer is Json { rate: Rate? }
-data Step is Json { edits: Edits }
+data Step is Json { date: time.Date, edits: Edits }
 data Schedule is Json { steps: List<Step> }
+data Customer is Json { earliest_increase_on: time.Date }
 data Issued is Json { key: Text }
 
 // Starts the server, and waits until it says that it's ready.
@@ -163,6 +166,32 @@ fn time_a_month(api: web.Client) {
   if schedule.steps.size != 30 or preview.steps.size != 31 { panic("a sheet has no step") }
 }
 
+// Publishing with a date writes each customer's terms as well as their notice.
+fn name_a_date_for_everyone(api: web.Client) {
+  added_so_far = 33
+  _ = tasks.map_index(
+    max_customers - added_so_far,
+    max_tasks: 16,
+    i => add_customer(api, "many-{i}", 7),
+  )
+
+  draft = edited_draft(api, daily_edits(30))
+  named = time.date(Clock.now() + 24h * 120)
+  preview = get_in_time<Schedule>(
+    api,
+    "/drafts/{draft}/preview?customer=month&since={named}&increases_on={named}",
+  )
+  if preview.steps.map(step => step.date) != [named] { panic("the preview ignored the date") }
+
+  approval = json.object().put("revision", 2).put("increases_on", named).finish()
+  _ = api.post("/drafts/{draft}/publish", :json(approval))
+  for name in ["acme", "many-999", "month"] {
+    if api.get_json<Customer>("/customers/{name}").earliest_increase_on != named {
+      panic("{name} isn't held to the named date")
+    }
+  }
+}
+
 fn main() {
   var server = start()
   api = client(manager_token)
@@ -221,6 +250,7 @@ fn main() {
   fetch_in_a_crowd(api)
   reach_the_limit_on_edits(api)
   time_a_month(api)
+  name_a_date_for_everyone(api)
 
   if exec.stop(server, :term, 10s) is not :exited(0) { panic("the server didn't stop cleanly") }
 }
