@@ -313,6 +313,72 @@ proof fn later_sheets_only_lower(
   }
 }
 
+// Until a sheet's named date, whoever had the sheet before it pays no more than if neither it nor
+// any later sheet had been published. Their notices of all those sheets say so.
+pub proof fn no_rise_before_a_named_date(
+  state: State,
+  name: Text,
+  version: Int,
+  named: Day,
+  later: Int,
+  number: Digits,
+  day: Day,
+) {
+  require state.is_valid(), state.publications.row(version)?.increases_on == named
+  require state.notices.row((name, version - 1)) is not none
+  require version <= later <= state.publications.size(), day < named
+
+  spec was = billed(offers(state, name, version - 1), number, day)
+  claim not costs_more(charge(state, name, number, day), than: was)
+  claim state.notices.row((name, later)) is some(notice) and named <= notice.increases_on
+
+  later_sheets_only_lower(state, name, version - 1, state.publications.size(), number, day)
+  later_sheets_only_lower(state, name, version - 1, later, number, day)
+}
+
+// Whether a customer was told of the same sheets on the same days, with waits at least as long.
+spec fn waits_as_long(plain: State, held: State, name: Str, version: Int) -> Bool {
+  identical(held.publications.row(version)?.sheet, plain.publications.row(version)?.sheet)
+    and match (plain.notices.row((name, version)), held.notices.row((name, version))) {
+      (some(short), some(long)) =>
+        short.issued_on == long.issued_on and short.increases_on <= long.increases_on
+      (none, none) => true
+      else => false
+    }
+}
+
+// A named date only makes waits longer, so it delays no decrease, even one in a later sheet.
+pub proof fn waiting_never_costs_more(
+  plain: State,
+  held: State,
+  name: Text,
+  last: Int,
+  number: Digits,
+  day: Day,
+  withdrawn_by: Int,
+) {
+  require every version in 1..=last { waits_as_long(plain, held, name, version) }
+  require withdrawn_by <= day
+
+  spec was = billed_with(offers(plain, name, last), number, day, withdrawn_by)
+  claim not costs_more(billed_with(offers(held, name, last), number, day, withdrawn_by), than: was)
+
+  if last > 0 {
+    waiting_never_costs_more(plain, held, name, last - 1, number, day, withdrawn_by)
+    if plain.notices.row((name, last)) is some(notice) {
+      waiting_never_costs_more(
+        plain,
+        held,
+        name,
+        last - 1,
+        number,
+        day,
+        min(withdrawn_by, notice.issued_on - 1),
+      )
+    }
+  }
+}
+
 proof fn none_before_joining(state: State, name: Text, version: Int) {
   require state.is_valid(), version <= state.publications.size()
   claim if state.notices.row((name, version)) is none { offers(state, name, version).size == 0 }

@@ -8,6 +8,7 @@ import server/verbs { Verbs }
 import ./access { Analyst, Manager }
 import ./billing
 import ./paging { Page, Wanted }
+import ./sheets { costs_more, Digits }
 import ./staging { Day }
 import ./state { Approved, database, Draft, Publication, State }
 import ./turns
@@ -110,11 +111,17 @@ pub fn publish_revision(
     state.latest_version() == next and identical(billing.sheet_at(state, next), stored.sheet.value)
   }
 
+  claim if succeeds {
+    result.increases_on.map(date => date.day_number()) == asked
+      and state.publications.row(next)?.increases_on == asked
+  }
+
   // Each customer's notice is as long as their terms and the named date say, and no longer.
   claim if succeeds {
     every name: Text {
       if was.customers.row(name) is some(terms) {
         state.notices.row((name, next)) == terms.held_until(asked).notice(day)
+          and state.customers.row(name) == terms.held_until(asked)
       }
     }
   }
@@ -146,6 +153,48 @@ pub fn publish_revision(
   state.notify_all(today)
   state.drafts.remove(id)
   view(version, publication)
+}
+
+// Nothing calls this. It proves that a sheet with a named date charges no more, on any day, than it
+// would without one.
+pub fn naming_a_date_delays_no_decrease(
+  state: State,
+  tx: Tx,
+  id: Str,
+  reviewed: Int,
+  increases_on: Date,
+  customer: Text,
+  number: Digits,
+  day: Day,
+) -> ProofOnly<Bool> fails nothing {
+  proved require state.is_valid()
+  claim result
+
+  var plain = copy state, held = copy state
+
+  // allow(lost-edit): this only asks what publishing would do
+  _ = publish_revision(edit held, tx, id, reviewed, increases_on) catch _ {
+    return proof_only(true)
+  }
+
+  // allow(lost-edit): this only asks what publishing would do
+  _ = publish_revision(edit plain, tx, id, reviewed, none) catch _ { return proof_only(false) }
+
+  proof billing.waiting_never_costs_more(
+    plain,
+    held,
+    customer,
+    plain.latest_version(),
+    number,
+    day,
+    day,
+  )
+  proof_only(
+    not costs_more(
+      billing.charge(held, customer, number, day),
+      than: billing.charge(plain, customer, number, day),
+    )
+  )
 }
 
 fn list(_: Analyst, request: Request, wanted: Wanted) -> Page<PublicationView> {

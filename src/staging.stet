@@ -46,8 +46,15 @@ pub fn Terms.with_notice_days(self, notice_days: NoticeDays, today: Day) -> Term
 
 // The terms once a sheet has named a day for its increases. That never shortens a notice period.
 pub fn Terms.held_until(self, named: Day?) -> Terms {
-  day = named else return self
-  Terms { ..self, no_increase_before: max(@no_increase_before, day) }
+  claim result.notice_days == @notice_days
+
+  // A sheet on any day waits for the notice period and for that date. It waits no longer.
+  claim every day: Day {
+    result.notice(day).increases_on == max(@notice(day).increases_on, named else day)
+  }
+
+  until = named else return self
+  Terms { ..self, no_increase_before: max(@no_increase_before, until) }
 }
 
 // A sheet, as one customer was told of it. Their history lists these, oldest first.

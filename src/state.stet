@@ -73,6 +73,7 @@ pub spec fn State.is_valid(self) -> Bool {
 }
 
 // A customer's notices run without a gap to the latest sheet. They're in order, and so is the next.
+// Each but their first waits for any date that its sheet named.
 spec fn State.is_valid_notice(self, name: Str, version: Int, notice: Notice) -> Bool {
   1 <= version <= @publications.size()
     and notice.issued_on <= @latest_day
@@ -81,7 +82,10 @@ spec fn State.is_valid_notice(self, name: Str, version: Int, notice: Notice) -> 
     and (version == @publications.size()
       or (@notices.row((name, version + 1)) is some(next)
         and notice.issued_on <= next.issued_on
-        and notice.increases_on <= next.increases_on))
+        and notice.increases_on <= next.increases_on
+        and if @publications.row(version + 1)?.increases_on is some(named) {
+          named <= next.increases_on
+        }))
 }
 
 pub proof fn a_new_state_is_valid() { claim State {}.is_valid() }
@@ -118,6 +122,11 @@ pub fn State.date_change(self, tx: Tx) -> Day {
 
 // Only those who are customers now are held to the date, since a newcomer has no increase pending.
 pub fn State.hold_increases(edit self, until: Day) {
+  claim identical(self, State { ..old self, customers: @customers })
+  claim every name: Text {
+    @customers.row(name) == (old @customers).row(name).map(terms => terms.held_until(until))
+  }
+
   customers = @customers.all().to_list()
   for (name, terms) in customers { @customers.put(name, terms.held_until(until)) }
 }
