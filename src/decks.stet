@@ -91,6 +91,7 @@ pub fn deck_from(history: [Offer], tree: Tree, day: Day) -> Sheet {
 
   var deck = Sheet()
   for parent, children in tree.children {
+    // Each row so far is right, and none is missing under a parent that's done.
     invariant every listed, rate in deck { row_on(history, listed, day) == rate }
     invariant every done in tree.prefixes {
       _rest.has(nearest_shorter(tree.prefixes, done))
