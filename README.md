@@ -1,6 +1,6 @@
 # Calling Rate Sheet Notices
 
-An HTTP service that publishes wholesale phone rates by dialing prefix. The longest listed prefix prices a call, so adding or removing a prefix can raise a price that no row shows. Analysts draft a sheet, and its review uncovers those increases. When a manager publishes it, decreases apply at once, and increases after each customer's notice period. Customers fetch their own notices, look up a number's rate on any date, and load the deck of rates that they really pay into their switches.
+An HTTP service that publishes wholesale phone rates by dialing prefix. The longest listed prefix prices a call, so adding or removing a prefix can raise a price that no row shows. Analysts draft a sheet, and its review uncovers those increases. When a manager publishes it, decreases apply at once, and increases after each customer's notice period, or on a later date that the manager names. Customers fetch their own notices, look up a number's rate on any date, and load the deck of rates that they really pay into their switches.
 
 NOTES.md has the rules that must always hold, and those that SPEC.md leaves open.
 
@@ -36,6 +36,21 @@ This publishes a sheet, and then one without its cheap prefix 447:
     call $ACME '/customers/acme/deck?format=csv'                           # still lists 447
     call $ACME '/customers/acme/schedule?format=csv'                       # removes it in 8 days
 
+### Naming the day on which increases begin
+Give `increases_on`, a date that's 1 to 120 days after today. Any other gets 400, and null is the same as leaving it out. This raises 44 on the first of the month after next:
+
+    ON=$(date -u -d "$(date -u +%Y-%m-01) +2 months" +%F)
+    DRAFT=/drafts/$(call $ANN /drafts --json '{"title": "A round date"}' | field id)
+    call $ANN $DRAFT/edits --json '{"set": [{"prefix": "44", "rate": 0.06}]}'
+    call $ANN "$DRAFT/preview?customer=acme&increases_on=$ON"
+    call $MANAGER $DRAFT/publish --json '{"revision": 2, "increases_on": "'$ON'"}'
+
+- The sheet's increases and withdrawals wait for that date. Its decreases and new destinations apply at once.
+- A customer whose notice period ends later keeps that period, and their notice has the later date.
+- Later sheets' increases wait for it too, even if they name an earlier date, and `earliest_increase_on` shows this.
+- It doesn't affect a customer who's added afterwards.
+- The reply and `GET /sheets` have `increases_on`, which is the date that was named, or null.
+
 ## Routes
 Every route but `GET /healthz` needs a bearer token. A manager can do all that an analyst can, and both can read all that any customer can.
 
@@ -45,14 +60,14 @@ Every route but `GET /healthz` needs a bearer token. A manager can do all that a
 | | `PATCH /customers/:customer` | Changes their `notice_days` |
 | | `POST /keys` | Issues a key to the `name` in the `role` "analyst" or "customer". It's shown only once |
 | | `GET /keys`, `DELETE /keys/:id` | Lists keys, and revokes one |
-| | `POST /drafts/:id/publish` | Publishes the draft, if it's still at the `revision` that was reviewed |
+| | `POST /drafts/:id/publish` | Publishes the draft, if it's still at the `revision` that was reviewed. `increases_on` is optional |
 | Analyst | `POST /drafts` | Starts a draft with a `title`, as a copy of the latest sheet |
 | | `GET /drafts`, `GET /drafts/:id`, `DELETE /drafts/:id` | Lists drafts, shows one, and discards one |
 | | `GET /drafts/:id/rates`, `PUT /drafts/:id/rates` | Reads or replaces all of its `rates` |
 | | `POST /drafts/:id/edits` | Applies edits: rows to `set`, and prefixes to `remove` |
 | | `POST /drafts/:id/prune` | Removes its redundant prefixes |
 | | `GET /drafts/:id/review` | Shows its `edits`, the `changes` of price that they cause, and a `summary` |
-| | `GET /drafts/:id/preview?customer=…&since=…&until=…` | Gives its `revision`, and the `version` and `steps` of that customer's schedule if it were published now |
+| | `GET /drafts/:id/preview?customer=…&since=…&until=…&increases_on=…` | Gives its `revision`, and the `version` and `steps` of that customer's schedule if it were published now, with that `increases_on` or none |
 | | `GET /sheets`, `GET /sheets/:version` | Lists the published sheets, and shows one's rates |
 | | `GET /customers` | Lists the customers |
 | Customer | `GET /customers/:customer` | Shows their `notice_days`, and the `earliest_increase_on` for a sheet that's published today |
@@ -83,7 +98,7 @@ A schedule has a step for each day whose deck differs from the day before's. A s
 
 A deck and a schedule take `format=json`, the default, or `format=csv`. CSV always has its header, its lines end in CR LF, and its rates have six decimal places. A deck's header is `prefix,rate`. A schedule's is `effective_on,action,prefix,rate`, where `action` is `set`, or `remove` with an empty rate.
 
-After 30 daily sheets of 250,000 prefixes, with 1% of the rows changed in each, each of these routes takes 1 to 5 seconds for a customer on 30 days' notice. That grows with the number of sheets that are pending on the days asked for. The limit on edits doesn't count `except`. If one prefix above all the others changes daily too, that month's schedule is 170 MB of JSON, and takes 6 seconds and about 700 MB of the 1 GB that a request may use.
+After 30 daily sheets of 250,000 prefixes, with 1% of the rows changed in each, each of these routes takes 1 to 5 seconds for a customer on 30 days' notice. That grows with the number of sheets that are pending on the days asked for. The limit on edits doesn't count `except`. If one prefix above all the others changes daily too, that month's schedule is 170 MB of JSON, and takes 6 seconds and about 700 MB of the 1 GB that a request may use. With 120 such sheets all waiting for one named date, these routes take 3 to 6 seconds.
 
 ### Keeping a switch in step
 1. Fetch today's deck, and the schedule since the day after the deck's `date`. If their `version`s differ, a sheet was published in between, so fetch both again.
@@ -96,13 +111,20 @@ A sheet that's published later today can change today's deck and today's step, a
 
 ## How sure it is
 ### Proved
+Here a notice's period runs to its `increases_on`, so it includes any wait for a named date.
+
 **Prices,** after any run of requests, including ones that add customers or change their terms:
 - A number is priced by the longest listed prefix that it starts with. A lookup gives what the customer's stored sheets and notices charge.
 - Nothing that's done from today on raises a customer's price for a day before the `earliest_increase_on` that they're shown today. Nothing changes an earlier day's price.
 - A sheet's decreases apply from the day that it's published. From the end of its notice period, a customer pays exactly its prices, until there's a newer sheet.
 - If a number's rate is higher than it was yesterday, a notice whose period ends today gave it at least that rate. Notice of a withdrawal doesn't count. If it has lost its rate, such a notice withdrew it.
 - A sheet that gives a number the same price as the one before, as a pruned sheet does, doesn't change what an existing customer pays for it on any day.
-- After a change of notice period, a sheet waits for the new period, and for the old one to pass from the day of the change. It waits no longer.
+- After a change of notice period, a sheet waits for the new period, and for the old one to pass from the day of the change. It waits no longer, except for a named date.
+
+**Named dates:**
+- Each customer's notice has the later of the named date and their `earliest_increase_on`, and their `earliest_increase_on` is then no sooner than the named date.
+- Before that date, a customer who had the previous sheet pays no more than if neither this sheet nor any later one had been published. Their notices of later sheets wait for it too.
+- Naming a date delays no decrease: on no day does a number cost more than if the sheet had been published without one.
 
 **Notices and reviews:**
 - Each number whose price differs between the two sheets is covered by exactly one of the `changes`, going by its `prefix` and `except`, and no other number is. That change has the right rates, `kind`, `cause` and `hidden`.
@@ -115,14 +137,14 @@ A sheet that's published later today can change today's deck and today's step, a
 - A deck for any date prices every number exactly as that customer's lookup does, and lists no redundant prefix.
 - A schedule that's given has one step, in date order, for each day that was asked for whose deck differs from the day before's, and for no other. What's proved above of a review's `edits` and `changes` is true of each step and its two decks.
 - Applying those steps in order, to the deck for the day before `since`, reproduces each day's deck exactly.
-- A preview is exactly the schedule that publishing that draft at that moment gives the customer. A draft's preview is refused just when publishing it, or that schedule, would be.
+- A preview is exactly the schedule that publishing that draft at that moment, with the same named date or none, gives the customer. A draft's preview is refused just when publishing it, or that schedule, would be.
 
 **Stored data,** for every route. These are checked on every write too:
 - A published sheet is the draft at the revision that's recorded as approved, and that draft began as the latest sheet. Every edit gives a draft a new revision.
 - Published sheets and notices never change, and a customer is never removed.
-- Every customer has notice of the latest sheet, with their whole notice period. A notice is dated the day that it's saved, and a customer's notices begin and end in order.
+- Every customer has notice of the latest sheet, with their whole notice period. It waits for the sheet's named date, unless they were added afterwards. A notice is dated the day that it's saved, and a customer's notices begin and end in order.
 
-**Publishing:** a review shows the draft's own revision and base. That revision is published unless the draft is gone, changed, stale or unedited, or the clock is behind. The store may still refuse to save it, as when the disk is full.
+**Publishing:** a review shows the draft's own revision and base. That revision is published unless the draft is gone, changed, stale or unedited, the named date isn't 1 to 120 days ahead, or the clock is behind. The date that's saved and replied with is the one that was named. The store may still refuse to save it, as when the disk is full.
 
 **Privacy:** the routes about a customer admit only that customer and staff. What they reply or refuse doesn't depend on a draft, a key, or another customer's terms or notices. The list of notices is the one exception: it's proved to hold only the customer's own, but that other customers' notices don't affect its paging is only tested.
 
@@ -143,5 +165,7 @@ A sheet that's published later today can change today's deck and today's step, a
 - A schedule is refused just when it has several steps and too many edits.
 - Rows, changes and CSV lines are in the order of their prefixes as text, and a step is the same as a review of its two decks in every detail.
 - A deck, a schedule and a preview each take under 10 seconds with 30 of the largest sheets pending. That script can't move the clock, so it publishes them on one day, with their increases due on 30.
+- A named date doesn't affect a customer who's added afterwards, and `GET /sheets` shows it.
+- A sheet can be published with a named date to 10,000 customers.
 - A crash or a race never leaves a sheet half published.
-- Notices, lookups, decks and schedules agree with a plain model over HTTP, as customers join and change their terms, and after a power cut.
+- Notices, lookups, decks and schedules agree with a plain model over HTTP, as customers join and change their terms, as sheets name dates, and after a power cut.
