@@ -122,7 +122,7 @@ Here a notice's period runs to its `increases_on`, so it includes any wait for a
 - After a change of notice period, a sheet waits for the new period, and for the old one to pass from the day of the change. It waits no longer, except for a named date.
 
 **Named dates:**
-- Each customer's notice has the later of the named date and their `earliest_increase_on`, and their `earliest_increase_on` is then no sooner than the named date.
+- Publishing gives each customer a notice with the later of the named date and their `earliest_increase_on`, which is then no sooner than the named date.
 - Before that date, a customer who had the previous sheet pays no more than if neither this sheet nor any later one had been published. Their notices of later sheets wait for it too.
 - Naming a date delays no decrease: on no day does a number cost more than if the sheet had been published without one.
 
