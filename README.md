@@ -111,25 +111,26 @@ A sheet that's published later today can change today's deck and today's step, a
 
 ## How sure it is
 ### Proved
-Here a notice's period runs to its `increases_on`, so it includes any wait for a named date.
+Here a notice's period runs to its `increases_on`, so it includes any wait for a named date. Having no rate counts as the highest price. So a withdrawal is a rise, but a number that has had no rate for a whole day can come back at any rate, with no wait.
 
 **Prices,** after any run of requests, including ones that add customers or change their terms:
-- A number is priced by the longest listed prefix that it starts with. A lookup gives what the customer's stored sheets and notices charge.
+- A number is priced by the longest listed prefix that it starts with. What a customer pays, in the rules below, is what their lookup gives.
 - Nothing that's done from today on raises a customer's price for a day before the `earliest_increase_on` that they're shown today. Nothing changes an earlier day's price.
-- A sheet's decreases apply from the day that it's published. From the end of its notice period, a customer pays exactly its prices, until there's a newer sheet.
-- If a number's rate is higher than it was yesterday, a notice whose period ends today gave it at least that rate. Notice of a withdrawal doesn't count. If it has lost its rate, such a notice withdrew it.
+- A customer pays no more than the latest sheet's prices from the day that they're told of it, so its decreases apply at once. They pay exactly its prices from the end of its notice period.
+- If a number had a rate yesterday and has a higher one today, a notice whose period ends today gave it at least that rate. If it has lost its rate, such a notice withdrew it.
 - A sheet that gives a number the same price as the one before, as a pruned sheet does, doesn't change what an existing customer pays for it on any day.
 - After a change of notice period, a sheet waits for the new period, and for the old one to pass from the day of the change. It waits no longer, except for a named date.
 
 **Named dates:**
-- Publishing gives each customer a notice with the later of the named date and their `earliest_increase_on`, which is then no sooner than the named date.
-- Before that date, a customer who had the previous sheet pays no more than if neither this sheet nor any later one had been published. Their notices of later sheets wait for it too.
+- Each customer's notice has the named date, or their `earliest_increase_on` if that's later. From then on, their `earliest_increase_on` is never before the named date.
+- Before the named date, a customer who had the previous sheet pays no more than if neither this sheet nor any later one had been published. Their notices of later sheets wait for it too.
 - Naming a date delays no decrease: on no day does a number cost more than if the sheet had been published without one.
 
 **Notices and reviews:**
 - Each number whose price differs between the two sheets is covered by exactly one of the `changes`, going by its `prefix` and `except`, and no other number is. That change has the right rates, `kind`, `cause` and `hidden`.
 - An increase or a withdrawal is `effective_on` the end of the notice period, and any other change on the day of issue.
-- From the day of issue, the lookup charges at most a change's `old_rate` until that date, and at most its `new_rate` until the next notice's period ends. From that date it charges exactly `new_rate`, once the previous notice's period has ended and until the next notice is issued. A number that's priced again after a withdrawal may stay cheaper until this notice's own period ends.
+- Once a notice is issued, a change's rates are ceilings. The customer pays at most `old_rate` before `effective_on`, and at most `new_rate` until the next notice's period ends.
+- From `effective_on` they pay exactly `new_rate`, unless an earlier notice is still in its period or a later one has been issued. A number that's priced again after a withdrawal may also stay cheaper until this notice's period ends.
 - The `edits` are exactly the rows that differ, and applying such edits to the previous sheet gives exactly the new one.
 - Removing redundant prefixes changes no price, and leaves none that's redundant.
 
@@ -146,13 +147,15 @@ Here a notice's period runs to its `increases_on`, so it includes any wait for a
 
 **Publishing:** a review shows the draft's own revision and base. That revision is published unless the draft is gone, changed, stale or unedited, the named date isn't 1 to 120 days ahead, or the clock is behind. The date that's saved and replied with is the one that was named. The store may still refuse to save it, as when the disk is full.
 
-**Privacy:** the routes about a customer admit only that customer and staff. What they reply or refuse doesn't depend on a draft, a key, or another customer's terms or notices. The list of notices is the one exception: it's proved to hold only the customer's own, but that other customers' notices don't affect its paging is only tested.
+**Privacy:** the routes about a customer admit only that customer and staff. What they reply or refuse doesn't depend on a draft, a key, or another customer's terms or notices. Less is proved of the list of notices: it holds only the customer's own. That it leaves none out, and that other customers' notices don't affect its paging, is only tested.
 
 ### Where the proofs stop
-- They're about the functions that each handler calls. The handlers for a customer's reads, for previews and for publishing are proved to pass those the customer, number, dates, version, draft and revision that were asked for. Signing in, reading the request and the clock, the other handlers, and sending the result as JSON or CSV are only tested.
-- "Today" is the server's date. A clock that's set back is only noticed if it's before the last day on which anything was saved. Reads don't count.
+- They're about the functions that the routes call. A customer's reads, previews and publishing are also proved to use the customer, number, dates, version, draft and revision that were asked for.
+- The rest of each route is only tested: signing in, reading the request and the clock, using today for a date that's left out, saving the `notice_days` that a manager sent, and writing JSON or CSV.
+- While an increase is pending, the rules above limit how much a customer pays, but not how little. That they pay just the lowest of the rates involved is only tested, since the proofs and the code share the function that picks it.
+- "Today" is the server's date. A clock that's set back is only noticed if it's before the last day on which anything was saved. Reads don't count. A sheet that's published while it goes unnoticed can change past prices and cut a notice period short.
 - They start from an empty store, and take the store's own code on trust. Nothing checks the rows that were saved by an earlier release, or changed by hand.
-- They say nothing of a call that panics, or of how long a reply takes.
+- They say nothing of how long a reply takes, or of a call that panics or runs out of memory. A very large schedule or preview can run out, and gets 507 (see REVIEWS.md).
 
 ### Checked as it runs
 - On every write: only a manager publishes, issues keys or sets terms, only staff change a draft, and the quotas hold.
