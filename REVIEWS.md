@@ -33,3 +33,25 @@ All of it was over HTTP, on the built program. Where days had to pass, a scratch
 - **Callers:** strangers, revoked keys, an analyst with a customer's name, and a customer whose name begins another's. Of 16 who published one draft at once, one succeeded. A repeat with an idempotency key got the first reply, even after a restart.
 - **Storage:** 12 kills while publishing to 10,000 customers lost no sheet that had been confirmed. A linked data folder works, a second server on it is refused, and so is a write once the journal has been replaced. A journal that's cut in half is refused after a clean stop. After a kill, the store takes that for a torn write, logs it, and starts with the sheets that are left.
 - **Size:** 1,100 small sheets, paged, and 352 daily sheets of 250,000 prefixes, whose schedule for the year took 9 seconds. While one customer asked for 56 of those, another got their deck in 7 seconds, and publishing didn't wait.
+
+## 2027-01-08, at 30696cb
+A second look at the same code, where the review above didn't go. I found one minor bug, which needs a sheet to be published in the last moment of a UTC day.
+
+### Bugs
+1. **A sheet that's being saved as midnight passes changes yesterday's price, and raises today's before `earliest_increase_on`.**
+   - Input: on March 1, add zen with `notice_days` 0, and publish 44 at 0.05 and 5 at 0.02. Draft 44 at 0.03 and 5 at 0.09. Publish that at 23:59:59.9, in a scene with `set_disk_fault(:slow(500ms))`. At 00:00:00.1, zen gets their terms, their deck, and 44's rate for March 1. Once publishing has replied, they ask again.
+   - Right answer: 44 still costs 0.05 on March 1, and 5 still costs 0.02 on March 2. On March 2, zen had been given those rates, and an `earliest_increase_on` of March 3. NOTES.md's rule 2 says that past days' prices never change, and README.md that past days' decks are final.
+   - What it did: 44 cost 0.03 on March 1, and 5 cost 0.09 on March 2. The notice is dated March 1, though zen couldn't see it until its increase had begun.
+   - It needs no faulty disk. A scratch build with only its clock shifted did the same on a real one, with 10,000 customers. The window is the time that publishing takes, which was 30 ms there.
+
+### For the owner to decide
+1. **Should customers on ordinary links have to retry a large download?** README.md says that callers take turns, and that thirty who ask for the largest notice together all get it from a server with 2 GB. That depends on their reading it very fast. When each read at 100 Mbit/s, 5 got it, and 25 got 503 `unavailable` within 4 seconds, with `retry-after: 1`. Of 100 who read the largest sheet's deck as CSV at 20 Mbit/s, 59 got that 503. It's the server library's way of holding off callers, so I don't count it as a bug, but the only 503 that README.md names is `busy`, after 100 seconds.
+2. **Should drafts count when the server's memory is sized?** This adds to question 3 above. A draft takes as much as a published sheet, even if it's unedited, and README.md and NOTES.md count only sheets. With 2 GB and 100 of the largest sheets, 95 new drafts made decks and notices get 503, even after a restart. Drafts could still be discarded.
+
+### What I tried
+It was over HTTP on the built program, apart from midnight and the failed syncs, which were scenes that I didn't commit.
+- **Upgrades:** data that was written by 1b8cc68 and by 76d0bbf opens with the same answers, and its keys and drafts still work. Going back to either after a date has been named is refused, and loses nothing.
+- **A bad disk:** a write that the journal has no room for gets 507, and publishing works again once there's room. A flipped bit is refused at startup. A sheet whose sync failed got 503 `unsure`, and didn't come back, backdated, after a kill, a stop or a power cut two days later.
+- **Races:** 400 edits to one draft, 32 at a time, were all kept. In 200 races of publishing against an edit, a discard and a new customer, nothing unreviewed was published, and no newcomer missed a sheet. An upload that's cut short, or whose key is revoked midway, saves nothing. An idempotency key doesn't give out a customer's key again, or carry over to another draft or caller.
+- **Input:** rates with huge exponents or 5,000 digits, the years 0 and 9999, extreme versions and cursors, a server in another time zone, 250,000 bad rows, and 30 MB of junk. Each got the right answer or a 4xx.
+- **Size:** 1,100 small sheets to 10,000 customers took 360 MB, and 5 seconds to restart. Sheets of 250,000 prefixes that nest 15 deep, or are multiples of 2^31 or 10^9, took under a second a route. 300 fast readers all got the largest notice, while lookups and publishing took at most about 0.2 seconds. The slowest schedule had 120 pending sheets that each raised all 250,000 rows, and one that took it all back. It rightly had no steps, and took 9 seconds, or 18 with four at once. With eight asked for, another customer's "cheap" check of the `version` waited 17 seconds for its turn.
