@@ -1,6 +1,7 @@
-import server/scenarios { anonymous }
+import server/scenarios { anonymous, served_routes, stored_rows }
 import ./scenes {
-  edited_draft, manager, new_analyst, new_customer, publish_edits, set, with_server,
+  edited_draft, holder_of, issue_key, manager, new_analyst, new_customer, publish_edits, set,
+  with_server,
 }
 
 with scenarios
@@ -46,5 +47,73 @@ test "a misspelled parameter is refused by name" {
 
     expect manager().get(draft).status() == 200
     expect anonymous().get("/healthz?x=1").status() == 200
+  })
+}
+
+// These are from README.md. A route that isn't listed takes no parameter.
+fn taken_by(method: Str, pattern: Str) -> List<Text> {
+  match "{method} {pattern}" {
+    "GET /customers" | "GET /customers/:customer/notices" => ["from", "limit"]
+    "GET /drafts" | "GET /keys" | "GET /sheets" => ["from", "limit"]
+    "GET /customers/:customer/rate" => ["number", "date"]
+    "GET /customers/:customer/deck" => ["date", "format"]
+    "GET /customers/:customer/schedule" => ["since", "until", "format"]
+    "GET /drafts/:id/preview" => ["customer", "since", "until", "increases_on", "format"]
+    else => []
+  }
+}
+
+// A body that the route would act on.
+fn body_for(method: Str, pattern: Str) -> Text {
+  match "{method} {pattern}" {
+    "POST /customers" => `{"name":"zen","notice_days":0}`
+    "PATCH /customers/:customer" => `{"notice_days":30}`
+    "POST /keys" => `{"role":"analyst","name":"bo"}`
+    "POST /drafts" => `{"title":"More"}`
+    "PUT /drafts/:id/rates" => `{"rates":[]}`
+    "POST /drafts/:id/edits" => set("5", "1")
+    "POST /drafts/:id/publish" => `{"revision":2}`
+    else => ""
+  }
+}
+
+// Every name that some route reads from its query, path or body, and some that none does.
+const names: List<Text> = [
+  "from", "limit", "number", "date", "format", "since", "until", "customer", "increases_on", "id",
+  "version", "revision", "name", "notice_days", "role", "title", "rates", "set", "remove", "Date",
+  "date[]", "from.x", "dry run", "é",
+]
+
+test "every route refuses just the parameters that it doesn't take, and changes nothing" {
+  value = each("=2027-04-01", "=", "")
+  with_a_rise(draft => {
+    key = issue_key("customer", "acme")
+    saved = stored_rows()
+    for (method, pattern) in served_routes() {
+      if pattern == "/healthz" { continue }
+      path = pattern
+        .replace("/drafts/:id", draft)
+        .replace(":id", key.text_at("id"))
+        .replace(":customer", "acme")
+        .replace(":version", "1")
+
+      body = body_for(method, pattern)
+      for name in names {
+        reply = manager().call(method, "{path}?{name.percent_encode()}{value}", body)
+        if taken_by(method, pattern).has(name) {
+          expect not reply.contains("unknown_parameter")
+        } else {
+          expect reply.status() == 400 and reply.text_at("field") == name
+        }
+      }
+
+      // A caller who may not use the route is told just that.
+      expect anonymous().call(method, "{path}?x{value}", body).status() == 401
+      is_their_own = method == "GET" and pattern.starts_with("/customers/:customer")
+      expect holder_of(key).call(method, "{path}?x{value}", body).status()
+        == if is_their_own { 400 } else { 403 }
+    }
+
+    expect stored_rows() == saved
   })
 }
