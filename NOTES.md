@@ -16,6 +16,7 @@
 10. A preview is exactly the schedule that publishing that draft at that moment, with the same named date or none, gives the customer.
 11. If my notice has a named date, none of its increases reaches me before that date, whatever is published later.
 12. Naming a date never delays a decrease.
+13. A parameter that a route doesn't take is never ignored.
 
 ## Other rules
 - A prefix or a number is 1 to 15 digits in international form, with no "+" and no leading 0. A rate is the price of a minute, from 0 to 1,000,000, in the operator's one currency. One with more than 6 decimal places is refused, and not rounded.
@@ -31,6 +32,7 @@
 - A draft with no edits can't be published. Nor can one that was begun before the latest sheet, since it would undo that sheet. To carry it over, send its review's `edits` to a new draft.
 - A named date holds back later sheets' increases even if its own sheet has none, and a change of notice period doesn't lift it. It can't be taken back, and it doesn't put off an increase that an earlier notice announced.
 - A named date that's out of range gets 400 before the draft is looked at, so before a 404 or a 409.
+- A parameter that a route doesn't take is refused even if it's empty, and `field` names the first. That comes after 401, 403 and the 404 for another customer's path, and before any other fault in the query or the body.
 - A list whose `from` can't be read as a cursor starts at its first page.
 - A notice period is 0 to 3,650 days. A name is 1 to 64 lower-case letters, digits, hyphens or underscores.
 - A customer can't be removed, so their past rates can always be looked up. Revoking their keys ends their access.

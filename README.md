@@ -78,6 +78,8 @@ Every route but `GET /healthz` needs a bearer token. A manager can do all that a
 | | `GET /customers/:customer/deck?date=…` | Gives the `date`, the `version` and all the `rates` that they pay then. `date` defaults to today |
 | | `GET /customers/:customer/schedule?since=…&until=…` | Gives the `version`, and the `steps` by which their deck changes. Both dates are included. `since` defaults to today, and `until` to no end |
 
+A route takes no query parameters but those shown here, and a list's `from` and `limit` or a `format` where they're described below. Any other gets 400 with the code `unknown_parameter` and its name in `field`, and nothing is changed. Only `/healthz` ignores them.
+
 A list has `items` and `next`. Pass `next` as `?from=` for the following page, with a `limit` of up to 200.
 
 Each of the `changes` is about the numbers that start with `prefix` and with none of `except`:
@@ -146,6 +148,8 @@ Here a notice's period runs to its `increases_on`, so it includes any wait for a
 - Every customer has notice of the latest sheet, with their whole notice period. It waits for the sheet's named date, unless they were added afterwards. A notice is dated the day that it's saved, and a customer's notices begin and end in order.
 
 **Publishing:** a review shows the draft's own revision and base. That revision is published unless the draft is gone, changed, stale or unedited, the named date isn't 1 to 120 days ahead, or the clock is behind. The date that's saved and replied with is the one that was named. The store may still refuse to save it, as when the disk is full.
+
+**Parameters:** no route but `/healthz` succeeds or saves anything until it has checked its query for names that it doesn't take. That the check refuses the right names is only tested, for every route.
 
 **Privacy:** the routes about a customer admit only that customer and staff. What they reply or refuse doesn't depend on a draft, a key, or another customer's terms or notices. Less is proved of the list of notices: it holds only the customer's own. That it leaves none out, and that other customers' notices don't affect its paging, is only tested.
 

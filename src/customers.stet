@@ -6,6 +6,7 @@ import server/http { Created, Reply, Request, Response }
 import server/verbs { Verbs }
 import ./access { Analyst, Manager, Reader }
 import ./paging { Page, Wanted }
+import ./parameters { NoQuery, Only }
 import ./staging { Day, NoticeDays, Terms }
 import ./state { database, Name, State }
 
@@ -30,7 +31,7 @@ fn view(name: Str, terms: Terms, today: Day) -> CustomerView {
   }
 }
 
-fn create(manager: Manager, request: Request, new: NewCustomer) -> Response {
+fn create(manager: Manager, request: Request, _: NoQuery, new: NewCustomer) -> Response {
   database.write(request, manager.caller, (state, tx) => {
     if state.customers.has(new.name) { fail error.conflict("that name is taken", code: "taken") }
     today = state.date_change(tx)
@@ -41,7 +42,7 @@ fn create(manager: Manager, request: Request, new: NewCustomer) -> Response {
   })
 }
 
-fn list(_: Analyst, request: Request, wanted: Wanted) -> Page<CustomerView> {
+fn list(_: Analyst, request: Request, _: Only<Wanted>, wanted: Wanted) -> Page<CustomerView> {
   today = staging.day_of(Clock.now())
   database.read(request, state => {
     page = state.customers.all()
@@ -50,7 +51,7 @@ fn list(_: Analyst, request: Request, wanted: Wanted) -> Page<CustomerView> {
   })
 }
 
-fn show(reader: Reader) -> CustomerView {
+fn show(reader: Reader, _: NoQuery) -> CustomerView {
   claim before terms_view(_, customer, _) { customer == reader.customer }
 
   terms_view(database.state(), reader.customer, staging.day_of(Clock.now()))
@@ -69,7 +70,13 @@ pub fn terms_view(state: State, customer: Str, today: Day) -> CustomerView {
   view(customer, error.found(state.customers.get(customer)), today)
 }
 
-fn change_terms(manager: Manager, request: Request, customer: Str, new: NewTerms) -> Response {
+fn change_terms(
+  manager: Manager,
+  request: Request,
+  customer: Str,
+  _: NoQuery,
+  new: NewTerms,
+) -> Response {
   database.write(request, manager.caller, (state, tx) => {
     old_terms = error.found(state.customers.get(customer))
     today = state.date_change(tx)

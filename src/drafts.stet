@@ -6,6 +6,7 @@ import server/verbs { Verbs }
 import ./access { Analyst }
 import ./edits
 import ./paging { Page, Wanted }
+import ./parameters { NoQuery, Only }
 import ./sheets { Sheet }
 import ./state { database, Draft, Title }
 import ./turns
@@ -48,7 +49,7 @@ fn view(id: Str, draft: Draft) -> DraftView {
   }
 }
 
-fn create(analyst: Analyst, request: Request, new: NewDraft) -> Response {
+fn create(analyst: Analyst, request: Request, _: NoQuery, new: NewDraft) -> Response {
   database.write(request, analyst, (state, tx) => {
     id = tx.new_id()
     base_version = state.latest_version()
@@ -65,16 +66,18 @@ fn create(analyst: Analyst, request: Request, new: NewDraft) -> Response {
   })
 }
 
-fn list(_: Analyst, request: Request, wanted: Wanted) -> Page<DraftView> {
+fn list(_: Analyst, request: Request, _: Only<Wanted>, wanted: Wanted) -> Page<DraftView> {
   database.read(request, state => {
     page = state.drafts.all().page(wanted.from, wanted.limit, (id, draft) => view(id, draft))
     Page { items: page.items, next: page.next }
   })
 }
 
-fn show(_: Analyst, id: Str) -> DraftView { view(id, error.found(database.state().drafts.get(id))) }
+fn show(_: Analyst, id: Str, _: NoQuery) -> DraftView {
+  view(id, error.found(database.state().drafts.get(id)))
+}
 
-fn discard(analyst: Analyst, request: Request, id: Str) -> Response {
+fn discard(analyst: Analyst, request: Request, id: Str, _: NoQuery) -> Response {
   database.write(request, analyst, (state, _) => {
     if not state.drafts.has(id) { fail error.not_found() }
     state.drafts.remove(id)
@@ -82,7 +85,7 @@ fn discard(analyst: Analyst, request: Request, id: Str) -> Response {
   })
 }
 
-fn show_rates(_: Analyst, request: Request, id: Str) -> SheetBody {
+fn show_rates(_: Analyst, request: Request, id: Str, _: NoQuery) -> SheetBody {
   turns.read(request, state => SheetBody.of(error.found(state.drafts.get(id)).sheet))
 }
 
@@ -109,12 +112,24 @@ inline fn revise(
   })
 }
 
-fn replace_rates(analyst: Analyst, request: Request, id: Str, body: SheetBody) -> Response {
+fn replace_rates(
+  analyst: Analyst,
+  request: Request,
+  id: Str,
+  _: NoQuery,
+  body: SheetBody,
+) -> Response {
   sheet = body.sheet()
   revise(analyst, request, id, _ => sheet)
 }
 
-fn apply_edits(analyst: Analyst, request: Request, id: Str, body: EditsBody) -> Response {
+fn apply_edits(
+  analyst: Analyst,
+  request: Request,
+  id: Str,
+  _: NoQuery,
+  body: EditsBody,
+) -> Response {
   wanted = body.edits()
   revise(analyst, request, id, sheet => {
     // This is most likely a typo, which would leave the intended prefix in the sheet.
@@ -128,6 +143,6 @@ fn apply_edits(analyst: Analyst, request: Request, id: Str, body: EditsBody) -> 
   })
 }
 
-fn prune(analyst: Analyst, request: Request, id: Str) -> Response {
+fn prune(analyst: Analyst, request: Request, id: Str, _: NoQuery) -> Response {
   revise(analyst, request, id, sheet => sheets.without_redundant(sheet))
 }

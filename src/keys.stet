@@ -7,6 +7,7 @@ import server/http { Request, Response }
 import server/verbs { Verbs }
 import ./access { KeyRole, Manager }
 import ./paging { Page, Wanted }
+import ./parameters { NoQuery, Only }
 import ./state { ApiKey, database, Name }
 
 pub fn add_routes(edit router: http.Router<Text>) {
@@ -18,7 +19,7 @@ pub fn add_routes(edit router: http.Router<Text>) {
 data NewKey is Json { role: KeyRole, name: Name }
 data KeyView is Json { id: Text, role: KeyRole, name: Text }
 
-fn issue(manager: Manager, request: Request, new: NewKey) -> Response {
+fn issue(manager: Manager, request: Request, _: NoQuery, new: NewKey) -> Response {
   token = auth.new_token()
   database.write(request, manager.caller, (state, tx) => {
     if new.role is :customer and not state.customers.has(new.name) {
@@ -31,7 +32,7 @@ fn issue(manager: Manager, request: Request, new: NewKey) -> Response {
   })
 }
 
-fn list(_: Manager, request: Request, wanted: Wanted) -> Page<KeyView> {
+fn list(_: Manager, request: Request, _: Only<Wanted>, wanted: Wanted) -> Page<KeyView> {
   database.read(request, state => {
     page = state.keys.all()
       .page(wanted.from, wanted.limit, (id, key) => KeyView { id, role: key.role, name: key.name })
@@ -39,7 +40,7 @@ fn list(_: Manager, request: Request, wanted: Wanted) -> Page<KeyView> {
   })
 }
 
-fn revoke(manager: Manager, request: Request, id: Str) -> Response {
+fn revoke(manager: Manager, request: Request, id: Str, _: NoQuery) -> Response {
   database.write(request, manager.caller, (state, _) => {
     if not state.keys.has(id) { fail error.not_found() }
     state.keys.remove(id)

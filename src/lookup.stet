@@ -6,6 +6,7 @@ import server/http { Request }
 import server/verbs { Verbs }
 import ./access { Reader }
 import ./billing
+import ./parameters { Only }
 import ./sheets { Rate }
 import ./staging
 import ./state { database, State }
@@ -21,7 +22,7 @@ Question is http.Query { null_is_none = false }
 pub data Answer { number: Text, date: time.Date, rate: Rate? }
 pub Answer is Json { writes_null = true }
 
-fn look_up(reader: Reader, request: Request, question: Question) -> Answer {
+fn look_up(reader: Reader, request: Request, _: Only<Question>, question: Question) -> Answer {
   claim before answer(_, customer, number, on) {
     customer == reader.customer
       and number == question.number

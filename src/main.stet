@@ -12,6 +12,7 @@ import ./drafts
 import ./keys
 import ./lookup
 import ./notices
+import ./parameters
 import ./previews
 import ./privacy
 import ./publishing
@@ -23,6 +24,15 @@ import ./wire
 // Every reply that lists a sheet's rows or changes puts them in order. Such replies have to take
 // turns, or a crowd of them would run out of memory and time together.
 claim before wire.in_dialing_order(_) inside slots.run_when_free { true }
+
+// No route succeeds or saves anything until it has checked for parameters that it doesn't take.
+claim before http.route_answers(_, _, answer) inside http.run_route {
+  answer is :refused(_) or parameters.refuse_all_but returned _
+}
+
+claim before saved_state.Database.write(_) inside http.run_route {
+  parameters.refuse_all_but returned _
+}
 
 spec fn is_for_manager_or_reader(route: Str) -> Bool {
   route == "GET /keys"

@@ -8,6 +8,7 @@ import server/verbs { Verbs }
 import ./access { Reader }
 import ./billing { Announced, sheet_at }
 import ./paging { Page, Wanted }
+import ./parameters { NoQuery, Only }
 import ./sheets { costs_more, Digits }
 import ./staging { Day, Notice }
 import ./state { database, State }
@@ -56,7 +57,7 @@ spec fn DatedChange.announced(self, number: Digits) -> Announced {
   Announced { number, old_rate, new_rate, effective_on: @effective_on.day_number() }
 }
 
-fn list(reader: Reader, request: Request, wanted: Wanted) -> Page<Heading> {
+fn list(reader: Reader, request: Request, _: Only<Wanted>, wanted: Wanted) -> Page<Heading> {
   claim before headings(_, customer, _) { customer == reader.customer }
 
   database.read(request, state => headings(state, reader.customer, wanted))
@@ -86,7 +87,7 @@ fn headings_of(rows: [(Int, Notice)]) -> List<Heading> {
   items
 }
 
-fn show(reader: Reader, request: Request, version: Int) -> NoticeView {
+fn show(reader: Reader, request: Request, version: Int, _: NoQuery) -> NoticeView {
   claim before notice_view(_, customer, shown) { customer == reader.customer and shown == version }
 
   turns.read(request, state => notice_view(state, reader.customer, version))
@@ -161,7 +162,7 @@ pub fn notice_view(state: State, customer: Str, version: Int) -> NoticeView {
   }
 }
 
-fn show_sheet(reader: Reader, request: Request, version: Int) -> SheetBody {
+fn show_sheet(reader: Reader, request: Request, version: Int, _: NoQuery) -> SheetBody {
   claim before sheet_body(_, customer, shown) { customer == reader.customer and shown == version }
 
   turns.read(request, state => sheet_body(state, reader.customer, version))

@@ -8,6 +8,7 @@ import server/saved_state { Tx }
 import server/verbs { Verbs }
 import ./access { Analyst }
 import ./billing
+import ./parameters { Only }
 import ./publishing
 import ./staging { Day, Offer }
 import ./state { State }
@@ -34,7 +35,7 @@ Wanted is http.Query { null_is_none = false }
 
 pub data Preview is Json { revision: Int, schedule: Flat<Schedule> }
 
-fn show(_: Analyst, request: Request, id: Str, wanted: Wanted) -> Preview {
+fn show(_: Analyst, request: Request, id: Str, _: Only<Wanted>, wanted: Wanted) -> Preview {
   claim before preview(_, draft_id, customer, asked, named, _) {
     draft_id == id
       and customer == wanted.customer

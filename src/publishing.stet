@@ -8,6 +8,7 @@ import server/verbs { Verbs }
 import ./access { Analyst, Manager }
 import ./billing
 import ./paging { Page, Wanted }
+import ./parameters { NoQuery, Only }
 import ./sheets { costs_more, Digits }
 import ./staging { Day }
 import ./state { Approved, database, Draft, Publication, State }
@@ -50,7 +51,13 @@ fn view(version: Int, publication: Publication) -> PublicationView {
   }
 }
 
-fn publish_draft(manager: Manager, request: Request, id: Str, approval: Approval) -> Response {
+fn publish_draft(
+  manager: Manager,
+  request: Request,
+  id: Str,
+  _: NoQuery,
+  approval: Approval,
+) -> Response {
   claim before publish_revision(_, _, draft_id, reviewed, named) {
     draft_id == id and reviewed == approval.revision and named == approval.increases_on
   }
@@ -197,7 +204,7 @@ pub fn naming_a_date_delays_no_decrease(
   )
 }
 
-fn list(_: Analyst, request: Request, wanted: Wanted) -> Page<PublicationView> {
+fn list(_: Analyst, request: Request, _: Only<Wanted>, wanted: Wanted) -> Page<PublicationView> {
   database.read(request, state => {
     page = state.publications.all()
       .page(wanted.from, wanted.limit, (version, publication) => view(version, publication))
@@ -205,6 +212,6 @@ fn list(_: Analyst, request: Request, wanted: Wanted) -> Page<PublicationView> {
   })
 }
 
-fn show_rates(_: Analyst, request: Request, version: Int) -> SheetBody {
+fn show_rates(_: Analyst, request: Request, version: Int, _: NoQuery) -> SheetBody {
   turns.read(request, state => SheetBody.of(error.found(state.publications.get(version)).sheet))
 }

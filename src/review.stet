@@ -5,6 +5,7 @@ import server/http { Request }
 import server/verbs { Verbs }
 import ./access { Analyst }
 import ./billing { sheet_at }
+import ./parameters { NoQuery }
 import ./ranges
 import ./sheets { Digits }
 import ./state { database, State }
@@ -33,7 +34,7 @@ data Review is Json {
   changes: List<ChangeView>,
 }
 
-fn review(_: Analyst, request: Request, id: Str) -> Review {
+fn review(_: Analyst, request: Request, id: Str, _: NoQuery) -> Review {
   turns.read(request, state => review_of(state, id))
 }
 

@@ -9,6 +9,7 @@ import server/verbs { Verbs }
 import ./access { Reader }
 import ./billing
 import ./decks
+import ./parameters { Only }
 import ./schedules { Step }
 import ./sheets { Digits, price, Sheet }
 import ./staging { Day, Offer }
@@ -45,7 +46,12 @@ fn Deck.send_as(self, form: Format) -> Response {
   csv_response(writer)
 }
 
-fn show_deck(reader: Reader, request: Request, wanted: WantedDeck) -> Response {
+fn show_deck(
+  reader: Reader,
+  request: Request,
+  _: Only<WantedDeck>,
+  wanted: WantedDeck,
+) -> Response {
   claim before deck(_, customer, on) {
     customer == reader.customer and (wanted.date is none or wanted.date == on)
   }
@@ -128,7 +134,12 @@ fn Schedule.send_as(self, form: Format) -> Response {
   csv_response(writer)
 }
 
-fn show_schedule(reader: Reader, request: Request, wanted: WantedSchedule) -> Response {
+fn show_schedule(
+  reader: Reader,
+  request: Request,
+  _: Only<WantedSchedule>,
+  wanted: WantedSchedule,
+) -> Response {
   claim before schedule(_, customer, asked) {
     customer == reader.customer and asked.is_as_given(wanted.since, wanted.until)
   }
