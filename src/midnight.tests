@@ -1,5 +1,7 @@
 import tasks
-import server/scenarios { checkpoint, day, move_clock, set_disk_fault, start, TestClient, wait }
+import server/scenarios {
+  checkpoint, day, move_clock, served_routes, set_disk_fault, start, TestClient, wait,
+}
 import ./scenes { edited_draft, manager, new_customer, publish, publish_edits, rate, with_server }
 
 with scenarios
@@ -43,5 +45,66 @@ test "a sheet that's being saved at midnight doesn't change what a customer was 
     start([])
     expect both_rates(zen) == told
     expect told == ["0.030000", "0.090000"]
+  })
+}
+
+// A path for each route that reads, so that one which is added later is asked too.
+fn every_read(customer: Str, draft: Str) -> List<Text> {
+  served_routes().filter(((method, _)) => method == "GET").map(((_, pattern)) => {
+    pattern
+      .replace("/drafts/:id", draft)
+      .replace("/preview", "/preview?customer={customer}")
+      .replace(":customer/rate", ":customer/rate?number=44&date=2027-03-01")
+      .replace(":customer", customer)
+      .replace(":version", "2")
+  })
+}
+
+type Change = sheet | sheet_with_date | shorter_period | new_customer
+
+test "whatever is being saved at midnight, what anyone is told afterwards stands" {
+  (change, sync_time) = (each(Change.all), each(2s, 10m))
+  sender = manager().with_timeout(each(500ms, 1h))  // The first hangs up before midnight.
+  with_zen((_, draft) => {
+    _ = new_customer("acme", 7)
+    (call, customer) = match change {
+      :sheet => (sender.new_request("POST", "{draft}/publish", `{"revision":2}`), "zen")
+      :sheet_with_date => (
+        sender.new_request("POST", "{draft}/publish", `{"revision":2,"increases_on":"2027-03-02"}`),
+        "zen",
+      )
+      :shorter_period =>
+        (sender.new_request("PATCH", "/customers/acme", `{"notice_days":0}`), "acme")
+      :new_customer =>
+        (sender.new_request("POST", "/customers", `{"name":"late","notice_days":0}`), "late")
+    }
+
+    paths = every_read(customer, draft)
+    reader = manager().with_timeout(1h)
+    move_to_last_second()
+    set_disk_fault(:slow(sync_time))
+    (_, told) = tasks.all(
+      () => call.send(),
+      () => {
+        // They ask as the day begins, and again just before the disk is done.
+        tasks.map([1.2s, sync_time - 200ms], delay => {
+          _ = tasks.sleep(delay)
+          tasks.map(paths, max_tasks: paths.size, path => (path, reader.get(path)))
+        })
+      },
+    )
+
+    set_disk_fault(:ok)
+    wait(sync_time)
+    for is_restarted in [false, true] {
+      if is_restarted { start([]) }
+      for (path, reply) in told[0] {
+        // A caller who would have had to wait for minutes may be told to ask again.
+        if sync_time > 1m and reply.status() == 503 { continue }
+        expect reader.get(path).body == reply.body
+      }
+
+      for (path, reply) in told[1] { expect reader.get(path).body == reply.body }
+    }
   })
 }
