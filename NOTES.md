@@ -17,6 +17,7 @@
 11. If my notice has a named date, none of its increases reaches me before that date, whatever is published later.
 12. Naming a date never delays a decrease.
 13. A parameter that a route doesn't take is never ignored.
+14. With a right clock, no change that I couldn't yet see alters a past price, or raises one before the `earliest_increase_on` that I was shown.
 
 ## Other rules
 - A prefix or a number is 1 to 15 digits in international form, with no "+" and no leading 0. A rate is the price of a minute, from 0 to 1,000,000, in the operator's one currency. One with more than 6 decimal places is refused, and not rounded.

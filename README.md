@@ -93,6 +93,8 @@ A sheet can list 250,000 prefixes, and there can be 100 drafts and 10,000 custom
 
 Notices, reviews, sheets, decks, schedules and previews are built four at a time, and callers take turns. One that has waited 100 seconds gets a 503 with the code `busy`, and should ask again. Lookups and writes don't wait for these.
 
+A change that's still being saved as UTC midnight passes keeps the day on which it began. Until it's saved, every read waits for it, so that nobody is told of a yesterday that then changes. A read that has waited 25 seconds for that gets the same 503.
+
 ## Decks and schedules
 Notices and reviews compare published sheets. While notice periods overlap, a customer pays a mix of those, which is their *deck*. By longest prefix, it prices every number as their lookup does. It lists no redundant prefix, may hold a row that no sheet has, and can be longer than a sheet may be. `version` is that of their latest notice, whatever the date, or 0 if there's none.
 
@@ -158,6 +160,7 @@ Here a notice's period runs to its `increases_on`, so it includes any wait for a
 - The rest of each route is only tested: signing in, reading the request and the clock, using today for a date that's left out, saving the `notice_days` that a manager sent, and writing JSON or CSV.
 - While an increase is pending, the rules above limit how much a customer pays, but not how little. That they pay just the lowest of the rates involved is only tested, since the proofs and the code share the function that picks it.
 - "Today" is the server's date. A clock that's set back is only noticed if it's before the last day on which anything was saved. Reads don't count. A sheet that's published while it goes unnoticed can change past prices and cut a notice period short.
+- They take a change to happen in one instant. That reads wait for one that's being saved at midnight is only tested, with a disk that takes seconds or minutes.
 - They start from an empty store, and take the store's own code on trust. Nothing checks the rows that were saved by an earlier release, or changed by hand.
 - They say nothing of how long a reply takes, or of a call that panics or runs out of memory. A very large schedule or preview can run out, and gets 507 (see REVIEWS.md).
 

@@ -8,3 +8,7 @@ limits src/main.stet
   may edit ($DATA or data) including $MORE_DATA
   nobody may use saved_state.Tx.skip_proof
   only src/access may use http.SignedIn.admit, http.Anyone.admit
+  only src/records may use saved_state.Database.read, saved_state.Database.write
+  only src/records may use saved_state.Database.change
+  // Signing in only reads the keys, which have no dates.
+  only src/access, src/records may use saved_state.Database.state

@@ -7,8 +7,9 @@ import server/verbs { Verbs }
 import ./access { Analyst, Manager, Reader }
 import ./paging { Page, Wanted }
 import ./parameters { NoQuery, Only }
+import ./records
 import ./staging { Day, NoticeDays, Terms }
-import ./state { database, Name, State }
+import ./state { Name, State }
 
 pub fn add_routes(edit router: http.Router<Text>) {
   router.write("POST /customers", create)
@@ -32,7 +33,7 @@ fn view(name: Str, terms: Terms, today: Day) -> CustomerView {
 }
 
 fn create(manager: Manager, request: Request, _: NoQuery, new: NewCustomer) -> Response {
-  database.write(request, manager.caller, (state, tx) => {
+  records.write(request, manager.caller, (state, tx) => {
     if state.customers.has(new.name) { fail error.conflict("that name is taken", code: "taken") }
     today = state.date_change(tx)
     terms = Terms { notice_days: new.notice_days }
@@ -43,18 +44,20 @@ fn create(manager: Manager, request: Request, _: NoQuery, new: NewCustomer) -> R
 }
 
 fn list(_: Analyst, request: Request, _: Only<Wanted>, wanted: Wanted) -> Page<CustomerView> {
-  today = staging.day_of(Clock.now())
-  database.read(request, state => {
+  records.read_today(request, (state, today) => {
     page = state.customers.all()
-      .page(wanted.from, wanted.limit, (name, terms) => view(name, terms, today))
+      .page(wanted.from, wanted.limit, (name, terms) => view(name, terms, today.day_number()))
     Page { items: page.items, next: page.next }
   })
 }
 
-fn show(reader: Reader, _: NoQuery) -> CustomerView {
+fn show(reader: Reader, request: Request, _: NoQuery) -> CustomerView {
   claim before terms_view(_, customer, _) { customer == reader.customer }
 
-  terms_view(database.state(), reader.customer, staging.day_of(Clock.now()))
+  records.read_today(
+    request,
+    (state, today) => terms_view(state, reader.customer, today.day_number()),
+  )
 }
 
 pub fn terms_view(state: State, customer: Str, today: Day) -> CustomerView {
@@ -77,7 +80,7 @@ fn change_terms(
   _: NoQuery,
   new: NewTerms,
 ) -> Response {
-  database.write(request, manager.caller, (state, tx) => {
+  records.write(request, manager.caller, (state, tx) => {
     old_terms = error.found(state.customers.get(customer))
     today = state.date_change(tx)
     terms = old_terms.with_notice_days(new.notice_days, today)

@@ -7,8 +7,9 @@ import ./access { Analyst }
 import ./edits
 import ./paging { Page, Wanted }
 import ./parameters { NoQuery, Only }
+import ./records
 import ./sheets { Sheet }
-import ./state { database, Draft, Title }
+import ./state { Draft, Title }
 import ./turns
 import ./wire { EditsBody, SheetBody }
 
@@ -50,7 +51,7 @@ fn view(id: Str, draft: Draft) -> DraftView {
 }
 
 fn create(analyst: Analyst, request: Request, _: NoQuery, new: NewDraft) -> Response {
-  database.write(request, analyst, (state, tx) => {
+  records.write(request, analyst, (state, tx) => {
     id = tx.new_id()
     base_version = state.latest_version()
     draft = Draft {
@@ -67,18 +68,18 @@ fn create(analyst: Analyst, request: Request, _: NoQuery, new: NewDraft) -> Resp
 }
 
 fn list(_: Analyst, request: Request, _: Only<Wanted>, wanted: Wanted) -> Page<DraftView> {
-  database.read(request, state => {
+  records.read(request, state => {
     page = state.drafts.all().page(wanted.from, wanted.limit, (id, draft) => view(id, draft))
     Page { items: page.items, next: page.next }
   })
 }
 
-fn show(_: Analyst, id: Str, _: NoQuery) -> DraftView {
-  view(id, error.found(database.state().drafts.get(id)))
+fn show(_: Analyst, request: Request, id: Str, _: NoQuery) -> DraftView {
+  records.read(request, state => view(id, error.found(state.drafts.get(id))))
 }
 
 fn discard(analyst: Analyst, request: Request, id: Str, _: NoQuery) -> Response {
-  database.write(request, analyst, (state, _) => {
+  records.write(request, analyst, (state, _) => {
     if not state.drafts.has(id) { fail error.not_found() }
     state.drafts.remove(id)
     http.empty(204)
@@ -96,7 +97,7 @@ inline fn revise(
   id: Str,
   revised: pure fn(Sheet) -> Sheet fails error.Error,
 ) -> Response {
-  database.write(request, analyst, (state, _) => {
+  records.write(request, analyst, (state, _) => {
     var draft = error.found(state.drafts.get(id))
     draft.sheet = Frozen.of(revised(draft.sheet))
     if draft.sheet.size > max_prefixes {

@@ -8,7 +8,8 @@ import server/verbs { Verbs }
 import ./access { KeyRole, Manager }
 import ./paging { Page, Wanted }
 import ./parameters { NoQuery, Only }
-import ./state { ApiKey, database, Name }
+import ./records
+import ./state { ApiKey, Name }
 
 pub fn add_routes(edit router: http.Router<Text>) {
   router.write("POST /keys", issue)
@@ -21,7 +22,7 @@ data KeyView is Json { id: Text, role: KeyRole, name: Text }
 
 fn issue(manager: Manager, request: Request, _: NoQuery, new: NewKey) -> Response {
   token = auth.new_token()
-  database.write(request, manager.caller, (state, tx) => {
+  records.write(request, manager.caller, (state, tx) => {
     if new.role is :customer and not state.customers.has(new.name) {
       fail error.conflict("there is no customer of that name", code: "unknown_customer")
     }
@@ -33,7 +34,7 @@ fn issue(manager: Manager, request: Request, _: NoQuery, new: NewKey) -> Respons
 }
 
 fn list(_: Manager, request: Request, _: Only<Wanted>, wanted: Wanted) -> Page<KeyView> {
-  database.read(request, state => {
+  records.read(request, state => {
     page = state.keys.all()
       .page(wanted.from, wanted.limit, (id, key) => KeyView { id, role: key.role, name: key.name })
     Page { items: page.items, next: page.next }
@@ -41,7 +42,7 @@ fn list(_: Manager, request: Request, _: Only<Wanted>, wanted: Wanted) -> Page<K
 }
 
 fn revoke(manager: Manager, request: Request, id: Str, _: NoQuery) -> Response {
-  database.write(request, manager.caller, (state, _) => {
+  records.write(request, manager.caller, (state, _) => {
     if not state.keys.has(id) { fail error.not_found() }
     state.keys.remove(id)
     http.empty(204)

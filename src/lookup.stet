@@ -7,9 +7,10 @@ import server/verbs { Verbs }
 import ./access { Reader }
 import ./billing
 import ./parameters { Only }
+import ./records
 import ./sheets { Rate }
 import ./staging
-import ./state { database, State }
+import ./state { State }
 import ./wire { DigitsText }
 
 pub fn add_routes(edit router: http.Router<Text>) {
@@ -29,8 +30,9 @@ fn look_up(reader: Reader, request: Request, _: Only<Question>, question: Questi
       and (question.date is none or question.date == on)
   }
 
-  date = question.date else time.date(Clock.now())
-  database.read(request, state => answer(state, reader.customer, question.number, date))
+  records.read_today(request, (state, today) => {
+    answer(state, reader.customer, question.number, question.date else today)
+  })
 }
 
 pub fn answer(state: State, customer: Str, number: DigitsText, date: time.Date) -> Answer {

@@ -11,6 +11,7 @@ import ./customers
 import ./drafts
 import ./keys
 import ./lookup
+import ./midnight
 import ./notices
 import ./parameters
 import ./previews
@@ -75,7 +76,7 @@ fn main() {
 
   // Check the settings first, since opening the data may upgrade it, and that can't be undone.
   http_config.validate(host)
-  with saved_state.Store = database.open() {
+  with saved_state.Store = database.open(), midnight.Saving = midnight.ChangesUnderWay.new() {
     cores.each(config.core_count(port), _ => {
       http.serve(
         host,

@@ -108,3 +108,24 @@ test "whatever is being saved at midnight, what anyone is told afterwards stands
     }
   })
 }
+
+test "at any other time, a lookup doesn't wait for a sheet that's being saved" {
+  with_zen((zen, draft) => {
+    // A change that was refused on an earlier day mustn't hold it up either.
+    move_clock(day * -1)
+    expect publish(draft).status() == 409
+    move_clock(day + 3h)
+
+    set_disk_fault(:slow(2s))
+    (published, told) = tasks.all(
+      () => publish(draft),
+      () => {
+        wait(1.2s)
+        both_rates(zen)
+      },
+    )
+
+    expect published.status() == 201 and told == ["0.050000", "0.020000"]
+    expect both_rates(zen) == ["0.030000", "0.090000"]
+  })
+}

@@ -9,9 +9,10 @@ import ./access { Reader }
 import ./billing { Announced, sheet_at }
 import ./paging { Page, Wanted }
 import ./parameters { NoQuery, Only }
+import ./records
 import ./sheets { costs_more, Digits }
 import ./staging { Day, Notice }
-import ./state { database, State }
+import ./state { State }
 import ./turns
 import ./wire { ChangeView, EditsBody, SheetBody }
 
@@ -60,7 +61,7 @@ spec fn DatedChange.announced(self, number: Digits) -> Announced {
 fn list(reader: Reader, request: Request, _: Only<Wanted>, wanted: Wanted) -> Page<Heading> {
   claim before headings(_, customer, _) { customer == reader.customer }
 
-  database.read(request, state => headings(state, reader.customer, wanted))
+  records.read(request, state => headings(state, reader.customer, wanted))
 }
 
 pub fn headings(state: State, customer: Str, wanted: Wanted) -> Page<Heading> {

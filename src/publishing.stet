@@ -9,9 +9,10 @@ import ./access { Analyst, Manager }
 import ./billing
 import ./paging { Page, Wanted }
 import ./parameters { NoQuery, Only }
+import ./records
 import ./sheets { costs_more, Digits }
 import ./staging { Day }
-import ./state { Approved, database, Draft, Publication, State }
+import ./state { Approved, Draft, Publication, State }
 import ./turns
 import ./wire { SheetBody }
 
@@ -62,7 +63,7 @@ fn publish_draft(
     draft_id == id and reviewed == approval.revision and named == approval.increases_on
   }
 
-  database.write(request, manager.caller, (state, tx) => {
+  records.write(request, manager.caller, (state, tx) => {
     Created(publish_revision(edit state, tx, id, approval.revision, approval.increases_on))
       .respond()
   })
@@ -205,7 +206,7 @@ pub fn naming_a_date_delays_no_decrease(
 }
 
 fn list(_: Analyst, request: Request, _: Only<Wanted>, wanted: Wanted) -> Page<PublicationView> {
-  database.read(request, state => {
+  records.read(request, state => {
     page = state.publications.all()
       .page(wanted.from, wanted.limit, (version, publication) => view(version, publication))
     Page { items: page.items, next: page.next }

@@ -4,7 +4,8 @@ import error
 import time { Date }
 import server/http { Request }
 import server/slots
-import ./state { database, State }
+import ./records
+import ./state { State }
 
 const max_at_once = 4
 
@@ -17,7 +18,7 @@ fn in_turn<T>(work: fn() -> T fails error.Error) -> T {
 }
 
 pub fn read<T: Copy + Owned>(request: Request, reply: pure fn(State) -> T fails error.Error) -> T {
-  in_turn(() => database.read(request, reply))
+  in_turn(() => records.read(request, reply))
 }
 
 // A wait can run past midnight, so this reads the date when it reads the state.
@@ -25,8 +26,5 @@ pub fn read_today<T: Copy + Owned>(
   request: Request,
   reply: pure fn(State, Date) -> T fails error.Error,
 ) -> T {
-  in_turn(() => {
-    today = time.date(Clock.now())
-    database.read(request, state => reply(state, today))
-  })
+  in_turn(() => records.read_today(request, reply))
 }
