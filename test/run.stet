@@ -3,24 +3,14 @@
 // and names a date for as many customers as there can be.
 import exec
 import json { Json }
-import settings
 import tasks
 import time
 import web
+import ./built {
+  add_customer, client, Draft, edited_draft, Edits, first_prefix, get_large, manager_token,
+  max_customers, max_prefixes, new_draft, publish_edits, Rate, rows, Sheet, start, upload,
+}
 
-const manager_token: Literal = "the-token-of-the-manager"
-const max_prefixes = 250_000
-const max_customers = 10_000
-
-// The longest prefixes that there are, since they take the most room and the most lookups.
-const first_prefix = 441_000_000_000_000
-
-type Rate = Decimal(6)
-
-data Row is Json { prefix: Text, rate: Rate }
-data Sheet is Json { rates: List<Row> }
-data Edits is Json { set: List<Row>, remove: List<Text> }
-data Draft is Json { id: Text, revision: Int, prefixes: Int }
 data Summary is Json { hidden_increases: Int }
 data Review is Json { summary: Summary }
 data Notice is Json { issued_on: time.Date, increases_on: time.Date, edits: Edits }
@@ -29,50 +19,6 @@ data Step is Json { date: time.Date, edits: Edits }
 data Schedule is Json { steps: List<Step> }
 data Customer is Json { earliest_increase_on: time.Date }
 data Issued is Json { key: Text }
-
-// Starts the server, and waits until it says that it's ready.
-fn start() -> exec.Child {
-  program = settings.program("PROGRAM") else panic("PROGRAM isn't set")
-  options = exec.Start {
-    output: :pipe,
-    error: :inherit,
-    overrides: exec.any_environment(),
-    settings: [
-      exec.EnvVar { name: "MANAGER_TOKENS", value: "mia:{manager_token}" },
-      exec.EnvVar { name: "STET_MEMORY", value: "2G" },
-    ],
-  }
-
-  :started(server) = exec.start(program, options) else panic("the server didn't start")
-  if Exec.stream(server, :output)?.next() is none { panic("the server didn't start") }
-  server
-}
-
-fn rows(from: Int, count: Int, rate: Rate) -> List<Row> {
-  List.filled_by(count, i => Row { prefix: "{from + i}", rate })
-}
-
-fn get_large<T: Json + Owned>(api: web.Client, path: Url) -> T {
-  json.decode<T>(api.request(path, web.Request { max_body: 256 << 20 }).body)
-}
-
-fn new_draft(api: web.Client) -> Text { api.post_json<Draft>("/drafts", `{"title":"Large"}`).id }
-
-fn upload(api: web.Client, id: Str, sheet: Sheet) -> Int {
-  call = web.Request { method: "PUT", body: :json(json.encode(sheet)) }
-  :response(response) = api.send("/drafts/{id}/rates", call) else panic("the upload got no answer")
-  response.status
-}
-
-fn client(take token: Text) -> web.Client {
-  url = settings.url("URL") else panic("URL isn't set")
-  web.Client { site: web.site(url), auth: web.bearer_from_secret(token, url), timeout: 3m }
-}
-
-fn add_customer(api: web.Client, name: Str, notice_days: Int) {
-  wanted = json.object().put("name", name).put("notice_days", notice_days).finish()
-  _ = api.post("/customers", :json(wanted))
-}
 
 // A sheet is published to every customer at once, so that's how they come for their notices.
 fn fetch_in_a_crowd(api: web.Client) {
@@ -97,16 +43,6 @@ fn fetch_in_a_crowd(api: web.Client) {
   if refused > 0 {
     panic("{refused} of {crowd.size} customers didn't get their notice")
   }
-}
-
-fn edited_draft(api: web.Client, edits: Edits) -> Text {
-  draft = new_draft(api)
-  _ = api.post("/drafts/{draft}/edits", :json(json.encode(edits)))
-  draft
-}
-
-fn publish_edits(api: web.Client, edits: Edits) {
-  _ = api.post("/drafts/{edited_draft(api, edits)}/publish", :json(`{"revision":2}`))
 }
 
 fn is_too_large(api: web.Client, path: Url) -> Bool {
@@ -193,7 +129,7 @@ fn name_a_date_for_everyone(api: web.Client) {
 }
 
 fn main() {
-  var server = start()
+  var server = start("2G")
   api = client(manager_token)
   _ = api.post("/customers", :json(`{"name":"acme","notice_days":7}`))
 
@@ -219,7 +155,7 @@ fn main() {
   _ = api.post("/drafts/{second}/publish", :json(`{"revision":3}`))
 
   _ = exec.stop(server, :kill, 0s)
-  server = start()
+  server = start("2G")
   if get_large<Sheet>(api, "/sheets/1") != cheap { panic("the first sheet differs") }
   if get_large<Sheet>(api, "/customers/acme/notices/2/sheet") != dear {
     panic("the second sheet differs")
