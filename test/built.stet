@@ -1,5 +1,6 @@
 // Helpers for the scripts that run the built server.
 import exec
+import io
 import json { Json }
 import settings
 import web
@@ -72,4 +73,64 @@ pub fn edited_draft(api: web.Client, edits: Edits) -> Text {
 
 pub fn publish_edits(api: web.Client, edits: Edits) {
   _ = api.post("/drafts/{edited_draft(api, edits)}/publish", :json(`{"revision":2}`))
+}
+
+pub fn stop(server: exec.Child) {
+  if exec.stop(server, :term, 30s) is not :exited(0) { panic("the server didn't stop cleanly") }
+}
+
+pub fn restart(edit server: exec.Child, memory: Setting) {
+  stop(server)
+  server = start(memory)
+}
+
+// Runs a case on an empty server, with a manager's client.
+pub fn with_server<E>(memory: Setting, case: fn(web.Client, edit exec.Child) fails E) {
+  var server = start(memory)
+  case(client(manager_token), edit server)
+  stop(server)
+  io.remove_tree("data")
+}
+
+pub fn send(api: web.Client, method: Literal, path: Url, body: Str = "") -> web.Response {
+  var call = web.Request { method, max_body: 512 << 20, effect: :once }
+  if not body.is_empty() { call.body = :json(body) }
+  :response(response) = api.send(path, call) else panic("{method} {path} got no answer")
+  response
+}
+
+pub fn expect_status(api: web.Client, method: Literal, path: Url, expected: Int) {
+  status = send(api, method, path).status
+  if status != expected { panic("{method} {path} got {status}, and not {expected}") }
+}
+
+// Returns the reply, or none if the server is full.
+pub fn post_if_room(api: web.Client, path: Url, body: Str) -> web.Response? {
+  response = send(api, "POST", path, body)
+  if response.status == 507 { return none }
+  if not response.ok() { panic("POST {path} got {response.status}") }
+  response
+}
+
+pub fn draft_if_room(api: web.Client) -> Text? {
+  json.decode<Draft>((try post_if_room(api, "/drafts", `{"title":"Large"}`)).body).id
+}
+
+pub fn publish_if_room(api: web.Client, edits: Edits) -> Bool {
+  draft = draft_if_room(api) else return false
+  post_if_room(api, "/drafts/{draft}/edits", json.encode(edits)) is not none
+    and post_if_room(api, "/drafts/{draft}/publish", `{"revision":2}`) is not none
+}
+
+pub fn set(take set: List<Row>) -> Edits { Edits { set, remove: [] } }
+
+pub fn publish_sheet(api: web.Client, take rates: List<Row>) {
+  draft = new_draft(api)
+  if upload(api, draft, Sheet { rates }) != 200 { panic("a sheet was refused") }
+  _ = api.post("/drafts/{draft}/publish", :json(`{"revision":2}`))
+}
+
+// The prefix 1, above as many others as there can be.
+pub fn one_above_the_rest(rate: Rate) -> List<Row> {
+  rows(1, 1, rate) + rows(1_000_000, max_prefixes - 1, 0.01)
 }
