@@ -1,0 +1,65 @@
+// Fills small servers with each kind of data, from several callers at once where that can be done.
+// Whatever a server has accepted, it has to be able to send its largest notice.
+import json
+import tasks
+import web
+import ./built {
+  add_customer, draft_if_room, Edits, expect_status, first_prefix, max_prefixes, post_if_room,
+  publish_edits, publish_if_room, publish_sheet, Rate, restart, rows, set, with_server,
+}
+
+// A map takes the most memory for each row when it has just over a power of two of them.
+type Filler = sheets(prefixes: Int) | drafts | notices | keys
+
+fn shrink_sheet(api: web.Client, from: Int, to: Int) {
+  dropped = rows(first_prefix * 2 + to, from - to, 0).map(row => row.prefix)
+  publish_edits(api, Edits { set: rows(first_prefix * 2, 1, 0), remove: dropped })
+}
+
+fn publish_until_full(api: web.Client) {
+  var count = 1
+  while publish_if_room(api, set(rows(first_prefix * 2, 1, Rate.units(count)))) { count += 1 }
+}
+
+fn fill(api: web.Client, filler: Filler, latest_size: Int) {
+  longest_name = "n".repeat(59)
+  match filler {
+    :sheets(prefixes) => {
+      shrink_sheet(api, latest_size, prefixes)
+      publish_until_full(api)
+    }
+    :drafts => tasks.each_index(8, _ => while draft_if_room(api) is not none {})
+    :notices => {
+      shrink_sheet(api, latest_size, 1)
+      tasks.each_index(2_000, max_tasks: 16, i => add_customer(api, "{longest_name}{i}", 7))
+      publish_until_full(api)
+    }
+    :keys => {
+      wanted = json.object().put("role", "analyst").put("name", longest_name).finish()
+      tasks.each_index(32, _ => while post_if_room(api, "/keys", wanted) is not none {})
+    }
+  }
+}
+
+// The second sheet replaces every row of the first, which makes the largest notice for their size.
+fn check(memory: Setting, prefixes: Int, filler: Filler) {
+  with_server(memory, (api, server) => {
+    add_customer(api, "acme", 7)
+    publish_sheet(api, rows(first_prefix, prefixes, 999_999.999998))
+    publish_sheet(api, rows(first_prefix * 2, prefixes, 999_999.999999))
+    fill(api, filler, prefixes)
+    for is_restarted in [false, true] {
+      if is_restarted { restart(edit server, memory) }
+      expect_status(api, "GET", "/customers/acme/notices/2", 200)
+      expect_status(api, "GET", "/customers/acme/deck", 200)
+    }
+  })
+}
+
+fn main() {
+  check("512M", max_prefixes, :sheets(131_073))
+  check("512M", max_prefixes, :sheets(8_193))
+  check("512M", max_prefixes, :drafts)
+  check("512M", max_prefixes, :notices)
+  check("256M", 65_536, :keys)
+}
