@@ -18,6 +18,7 @@
 12. Naming a date never delays a decrease.
 13. A parameter that a route doesn't take is never ignored.
 14. With a right clock, no change that I couldn't yet see alters a past price, or raises one before the `earliest_increase_on` that I was shown.
+15. The service refuses more data before it's too full to send me a notice.
 
 ## Other rules
 - A prefix or a number is 1 to 15 digits in international form, with no "+" and no leading 0. A rate is the price of a minute, from 0 to 1,000,000, in the operator's one currency. One with more than 6 decimal places is refused, and not rounded.
@@ -34,6 +35,7 @@
 - A named date holds back later sheets' increases even if its own sheet has none, and a change of notice period doesn't lift it. It can't be taken back, and it doesn't put off an increase that an earlier notice announced.
 - A named date that's out of range gets 400 before the draft is looked at, so before a 404 or a 409.
 - A parameter that a route doesn't take is refused even if it's empty, and `field` names the first. That comes after 401, 403 and the 404 for another customer's path, and before any other fault in the query or the body.
+- A full server also refuses a new customer or key, and refuses to publish if there's no room for the notices. That 507 comes after the route's own refusals.
 - A list whose `from` can't be read as a cursor starts at its first page.
 - A notice period is 0 to 3,650 days. A name is 1 to 64 lower-case letters, digits, hyphens or underscores.
 - A customer can't be removed, so their past rates can always be looked up. Revoking their keys ends their access.
@@ -53,4 +55,4 @@ SPEC.md leaves these open, and the owner has accepted each answer.
 - **Which is "the previous sheet" while an earlier increase is still pending?** The one that was last published. The earlier notice keeps its date, and until then the customer pays the lowest price of the sheets involved.
 - **Can a notice period be changed?** Yes, by a manager, and notices that were already issued keep their dates. A longer period applies to the next sheet. After a change to a shorter one, no increase comes until the old period has passed, counted from the day of the change. So a period that's entered too long can't be taken back at once.
 - **What if the server's clock runs ahead by mistake?** If anything is saved meanwhile, even a draft, then publishing and changes to customers are refused until that date really comes. Nothing overrides this, since the server can't tell it from a clock that's set back.
-- **How long are old sheets kept?** For good, and in memory, so that any past date can be looked up. Publishing the largest sheet daily would take about 4 GB more each year.
+- **How long are old sheets kept?** For good, and in memory, so that any past date can be looked up. Publishing the largest sheet daily would take about 4 GB more each year, and so 6 GB more of `STET_MEMORY`.

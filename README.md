@@ -89,11 +89,24 @@ Each of the `changes` is about the numbers that start with `prefix` and with non
 
 `kind` is `increase`, `decrease`, `withdrawn` or `new_destination`, and `cause` is `repriced`, `prefix_added` or `prefix_removed`. An increase is `hidden` unless it was repriced. Only a notice has `effective_on`.
 
-A sheet can list 250,000 prefixes, and there can be 100 drafts and 10,000 customers. Every published sheet stays in memory, at about 10 MB for the largest. The largest notice is 100 MB of JSON, and takes about 2 seconds.
+A sheet can list 250,000 prefixes, and there can be 100 drafts and 10,000 customers. The largest notice is 100 MB of JSON, and takes about 2 seconds.
 
 Notices, reviews, sheets, decks, schedules and previews are built four at a time, and callers take turns. One that has waited 100 seconds gets a 503 with the code `busy`, and should ask again. Lookups and writes don't wait for these.
 
 A change that's still being saved as UTC midnight passes keeps the day on which it began. Until it's saved, every read waits for it, so that nobody is told of a yesterday that then changes. A read that has waited 25 seconds for that gets the same 503.
+
+### When the server is full
+Every published sheet stays in memory for good. The stored data may take **two thirds of the memory, less 256 MB**, which leaves room for a lone caller to get the largest notice, or a deck of 250,000 rows. The memory is `STET_MEMORY`, or else the container's or the machine's. Below about 400 MB, the limit is a 32nd of it.
+
+| Each | Counts as |
+|-|-|
+| Sheet or draft, even an unedited one | 2 KB, and 40 bytes a prefix once their number is rounded up to a power of two. That's 10 MB for the largest |
+| Notice, of which a sheet has one for each customer | 80 bytes |
+| Customer or key | 2 KB |
+
+So `STET_MEMORY=2G` holds 110 of the largest sheets and drafts together, and `4G` holds 247. With 10,000 customers, `2G` holds 101.
+
+A request that would grow the data past the limit gets 507 with the code `storage_full`, and changes nothing. **Discard the drafts that you don't need, or restart the server with more memory.** Data that's already over the limit still opens, and whatever doesn't grow it still works, such as discarding a draft or revoking a key. Its notices may get 503 until there's more memory. A preview doesn't say whether there's room to publish.
 
 ## Decks and schedules
 Notices and reviews compare published sheets. While notice periods overlap, a customer pays a mix of those, which is their *deck*. By longest prefix, it prices every number as their lookup does. It lists no redundant prefix, may hold a row that no sheet has, and can be longer than a sheet may be. `version` is that of their latest notice, whatever the date, or 0 if there's none.
@@ -149,7 +162,7 @@ Here a notice's period runs to its `increases_on`, so it includes any wait for a
 - Published sheets and notices never change, and a customer is never removed.
 - Every customer has notice of the latest sheet, with their whole notice period. It waits for the sheet's named date, unless they were added afterwards. A notice is dated the day that it's saved, and a customer's notices begin and end in order.
 
-**Publishing:** a review shows the draft's own revision and base. That revision is published unless the draft is gone, changed, stale or unedited, the named date isn't 1 to 120 days ahead, or the clock is behind. The date that's saved and replied with is the one that was named. The store may still refuse to save it, as when the disk is full.
+**Publishing:** a review shows the draft's own revision and base. That revision is published unless the draft is gone, changed, stale or unedited, the named date isn't 1 to 120 days ahead, or the clock is behind. The date that's saved and replied with is the one that was named. The store may still refuse to save it, as when the server or its disk is full.
 
 **Parameters:** no route but `/healthz` succeeds or saves anything until it has checked its query for names that it doesn't take. That the check refuses the right names is only tested, for every route.
 
@@ -165,13 +178,14 @@ Here a notice's period runs to its `increases_on`, so it includes any wait for a
 - They say nothing of how long a reply takes, or of a call that panics or runs out of memory. A very large schedule or preview can run out, and gets 507 (see REVIEWS.md).
 
 ### Checked as it runs
-- On every write: only a manager publishes, issues keys or sets terms, only staff change a draft, and the quotas hold.
+- On every write: only a manager publishes, issues keys or sets terms, only staff change a draft, the quotas hold, and the data doesn't grow past its limit.
 - On every lookup: the store gives a customer's notices in order of version.
 
 ### Only tested
 - The staff's routes refuse a customer. A test also runs the server with and without another customer, their new terms or a draft, and compares all that a customer is sent.
 - Uploading, editing and pruning save the sheet that was asked for, and a review's `summary` has the right counts.
 - Thirty customers who ask for the largest notice together all get it, from a server with 2 GB.
+- A server that has been filled with sheets, drafts, notices or keys still sends its largest notice, before and after a restart. The limit goes by an estimate, which leaves out the replies that are kept for a day for `idempotency-key`.
 - A schedule is refused just when it has several steps and too many edits.
 - Rows, changes and CSV lines are in the order of their prefixes as text, and a step is the same as a review of its two decks in every detail.
 - A deck, a schedule and a preview each take under 10 seconds with 30 of the largest sheets pending. That script can't move the clock, so it publishes them on one day, with their increases due on 30.

@@ -4,6 +4,7 @@ import server/saved_state { Tx }
 import server/store
 import ./access { KeyRole }
 import ./billing
+import ./room
 import ./sheets { Sheet }
 import ./staging { Day, Notice, Offer, Terms }
 
@@ -47,9 +48,27 @@ pub data Publication {
   increases_on: Day? = none,   // the date that the manager named, which a notice period may outlast
 }
 
+// Each of these keeps a total of what its table's rows count toward the limit on stored data.
+pub data PublicationIndexes { bytes: store.Index<Int> }
+pub data DraftIndexes { bytes: store.Index<Int> }
+
+pub PublicationIndexes is store.Indexes<Int, Publication> {
+  fn add_keys(edit self, _version: Int, publication: Publication) {
+    @bytes.add_amount(room.all_rows, room.sheet_bytes(publication.sheet))
+  }
+}
+
+pub DraftIndexes is store.Indexes<Text, Draft> {
+  fn add_keys(edit self, _id: Text, draft: Draft) {
+    @bytes.add_amount(room.all_rows, room.sheet_bytes(draft.sheet))
+  }
+}
+
 pub type State {
-  pub publications: store.Table<Int, Publication> = store.Table(),  // by version, from 1
-  pub drafts: store.Table<Text, Draft> = store.Table(),  // by id
+  // by version, from 1
+  pub publications: store.Table<Int, Publication, store.InMemory, PublicationIndexes> =
+    store.Table(),
+  pub drafts: store.Table<Text, Draft, store.InMemory, DraftIndexes> = store.Table(),  // by id
   pub keys: store.Table<Text, ApiKey, store.InMemory, KeyIndexes> = store.Table(),  // by id
   pub customers: store.Table<Text, Terms> = store.Table(),  // by name
   pub notices: store.Table<(Text, Int), Notice> = store.Table(),  // by customer and version

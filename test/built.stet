@@ -17,6 +17,7 @@ pub type Rate = Decimal(6)
 pub data Row is Json { prefix: Text, rate: Rate }
 pub data Sheet is Json { rates: List<Row> }
 pub data Edits is Json { set: List<Row>, remove: List<Text> }
+pub data Key is Json { id: Text }
 pub data Draft is Json { id: Text, revision: Int, prefixes: Int }
 
 // Starts the server, and waits until it says that it's ready.

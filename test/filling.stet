@@ -4,8 +4,9 @@ import json
 import tasks
 import web
 import ./built {
-  add_customer, draft_if_room, Edits, expect_status, first_prefix, max_prefixes, post_if_room,
-  publish_edits, publish_if_room, publish_sheet, Rate, restart, rows, set, with_server,
+  add_customer, draft_if_room, Edits, expect_status, first_prefix, Key, max_prefixes, new_draft,
+  post_if_room, publish_edits, publish_if_room, publish_sheet, Rate, restart, rows, send, set,
+  Sheet, upload, with_server,
 }
 
 // A map takes the most memory for each row when it has just over a power of two of them.
@@ -31,7 +32,7 @@ fn fill(api: web.Client, filler: Filler, latest_size: Int) {
     :drafts => tasks.each_index(8, _ => while draft_if_room(api) is not none {})
     :notices => {
       shrink_sheet(api, latest_size, 1)
-      tasks.each_index(2_000, max_tasks: 16, i => add_customer(api, "{longest_name}{i}", 7))
+      tasks.each_index(1_000, max_tasks: 16, i => add_customer(api, "{longest_name}{i}", 7))
       publish_until_full(api)
     }
     :keys => {
@@ -56,10 +57,39 @@ fn check(memory: Setting, prefixes: Int, filler: Filler) {
   })
 }
 
+// 512 MB admits eight of the largest sheets and drafts, and this starts with ten.
+fn open_data_that_is_over_the_limit() {
+  with_server("1G", (api, server) => {
+    add_customer(api, "acme", 7)
+    key = api.post_json<Key>("/keys", `{"role":"customer","name":"acme"}`).id
+    empty = new_draft(api)
+    publish_sheet(api, rows(first_prefix, max_prefixes, 1))
+    for rate in 2..=9 {
+      publish_edits(api, set(rows(first_prefix, 1, Rate.units(rate))))
+    }
+
+    draft = new_draft(api)
+
+    restart(edit server, "512M")
+    expect_status(api, "GET", "/customers/acme/notices/1", 200)
+    _ = api.post("/drafts/{draft}/edits", :json(json.encode(set(rows(first_prefix, 1, 2)))))
+    refusal = send(api, "POST", "/drafts/{draft}/publish", `{"revision":2}`)
+    if refusal.status != 507 or not refusal.body.contains("storage_full") {
+      panic("a full server didn't refuse to publish")
+    }
+
+    expect_status(api, "GET", "/sheets/10", 404)
+    if upload(api, empty, Sheet { rates: rows(1, 2, 1) }) != 507 { panic("a draft grew") }
+    expect_status(api, "DELETE", "/drafts/{draft}", 204)
+    expect_status(api, "DELETE", "/keys/{key}", 204)
+  })
+}
+
 fn main() {
+  open_data_that_is_over_the_limit()
   check("512M", max_prefixes, :sheets(131_073))
   check("512M", max_prefixes, :sheets(8_193))
   check("512M", max_prefixes, :drafts)
-  check("512M", max_prefixes, :notices)
+  check("256M", 32_768, :notices)
   check("256M", 65_536, :keys)
 }

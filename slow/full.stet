@@ -1,14 +1,11 @@
 // Fills a server that has 2 GB with the largest sheets, and another with drafts. Each has to say
 // that it's full while it can still send the largest notice and deck.
-import json { Json }
 import time
 import web
-import ./built {
-  add_customer, draft_if_room, expect_status, max_prefixes, one_above_the_rest, publish_edits,
+import ../test/built {
+  add_customer, draft_if_room, expect_status, Key, max_prefixes, one_above_the_rest, publish_edits,
   publish_if_room, publish_sheet, Rate, restart, rows, set, with_server,
 }
-
-data Key is Json { id: Text }
 
 fn fetch_as_acme(api: web.Client) {
   expect_status(api, "GET", "/customers/acme/notices/2", 200)
