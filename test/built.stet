@@ -3,6 +3,7 @@ import exec
 import io
 import json { Json }
 import settings
+import time
 import web
 
 pub const manager_token: Literal = "the-token-of-the-manager"
@@ -17,6 +18,8 @@ pub type Rate = Decimal(6)
 pub data Row is Json { prefix: Text, rate: Rate }
 pub data Sheet is Json { rates: List<Row> }
 pub data Edits is Json { set: List<Row>, remove: List<Text> }
+pub data Step is Json { date: time.Date, edits: Edits }
+pub data Schedule is Json { steps: List<Step> }
 pub data Key is Json { id: Text }
 pub data Draft is Json { id: Text, revision: Int, prefixes: Int }
 
@@ -134,4 +137,22 @@ pub fn publish_sheet(api: web.Client, take rates: List<Row>) {
 // The prefix 1, above as many others as there can be.
 pub fn one_above_the_rest(rate: Rate) -> List<Row> {
   rows(1, 1, rate) + rows(1_000_000, max_prefixes - 1, 0.01)
+}
+
+pub fn publish_with_date(api: web.Client, draft: Str, increases_on: time.Date) {
+  approval = json.object().put("revision", 2).put("increases_on", increases_on).finish()
+  _ = api.post("/drafts/{draft}/publish", :json(approval))
+}
+
+// Returns the reply, or none if it's refused as too large, with this advice.
+pub fn get_unless_too_large(api: web.Client, path: Url, advice: Str) -> List<u8>? {
+  response = send(api, "GET", path)
+  if response.status == 200 { return response.body }
+  if response.status != 409
+      or not response.body.contains("schedule_too_large")
+      or not response.body.contains(advice) {
+    panic("GET {path} got {response.status}")
+  }
+
+  none
 }

@@ -8,15 +8,14 @@ import time
 import web
 import ./built {
   add_customer, client, Draft, edited_draft, Edits, first_prefix, get_large, manager_token,
-  max_customers, max_prefixes, new_draft, publish_edits, Rate, rows, Sheet, start, upload,
+  max_customers, max_prefixes, new_draft, publish_edits, publish_with_date, Rate, rows, Schedule,
+  Sheet, start, upload,
 }
 
 data Summary is Json { hidden_increases: Int }
 data Review is Json { summary: Summary }
 data Notice is Json { issued_on: time.Date, increases_on: time.Date, edits: Edits }
 data Answer is Json { rate: Rate? }
-data Step is Json { date: time.Date, edits: Edits }
-data Schedule is Json { steps: List<Step> }
 data Customer is Json { earliest_increase_on: time.Date }
 data Issued is Json { key: Text }
 
@@ -119,8 +118,7 @@ fn name_a_date_for_everyone(api: web.Client) {
   )
   if preview.steps.map(step => step.date) != [named] { panic("the preview ignored the date") }
 
-  approval = json.object().put("revision", 2).put("increases_on", named).finish()
-  _ = api.post("/drafts/{draft}/publish", :json(approval))
+  publish_with_date(api, draft, named)
   for name in ["acme", "many-999", "month"] {
     if api.get_json<Customer>("/customers/{name}").earliest_increase_on != named {
       panic("{name} isn't held to the named date")
