@@ -4,8 +4,9 @@ import json
 import time
 import web
 import ../test/built {
-  add_customer, edited_draft, get_large, get_unless_too_large, one_above_the_rest, publish_sheet,
-  publish_with_date, Rate, rows, Schedule, send, set, Step, with_server,
+  add_customer, draft_if_room, edited_draft, expect_status, first_prefix, get_large,
+  get_unless_too_large, max_prefixes, one_above_the_rest, publish_sheet, publish_with_date, Rate,
+  restart, rows, Schedule, send, set, Step, with_server,
 }
 
 fn in_days(days: Int) -> time.Date { time.date(Clock.now() + 24h * days) }
@@ -51,4 +52,41 @@ fn raise_one_prefix_daily() {
   })
 }
 
-fn main() { raise_one_prefix_daily() }
+fn ask_for_days(api: web.Client, draft: Str, days: Int) {
+  (since, until) = (in_days(1), in_days(days))
+  csv: Url = "/customers/acme/schedule?since={since}&until={until}&format=csv"
+  expect_status(api, "GET", csv, 200)
+
+  schedule: Url = "/customers/acme/schedule?since={since}&until={until}"
+  if get_unless_too_large(api, schedule, "fewer days") is none and days == 30 {
+    panic("30 steps were refused")
+  }
+
+  preview: Url = "/drafts/{draft}/preview?customer=acme&since={since}&until={until}"
+  _ = get_unless_too_large(api, preview, "fewer days")
+}
+
+// The longest prefixes and rates, nearly as many edits as there can be, and a server that's full.
+// Wherever the limit falls, each period has to be given or refused as too large, and CSV given.
+fn ask_for_every_length() {
+  with_server("2G", (api, server) => {
+    add_customer(api, "acme", 0)
+    publish_sheet(api, rows(44, 1, 1) + rows(first_prefix, max_prefixes - 1, 999_999.999998))
+    for n in 1..=60 {
+      edits = set(rows(44, 1, whole(n + 1)) + rows(first_prefix + n * 4_000, 4_000, 999_999.999999))
+      publish_with_date(api, edited_draft(api, edits), in_days(n))
+    }
+
+    draft = edited_draft(api, set(rows(44, 1, 500)))
+    while draft_if_room(api) is not none {}
+
+    // Sheets take the most memory when they've been read from disk.
+    restart(edit server, "2G")
+    for days in 30..=60 by 2 { ask_for_days(api, draft, days) }
+  })
+}
+
+fn main() {
+  raise_one_prefix_daily()
+  ask_for_every_length()
+}
