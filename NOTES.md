@@ -41,7 +41,7 @@
 - A customer can't be removed, so their past rates can always be looked up. Revoking their keys ends their access.
 - If the server's date is earlier than that of a saved change, publishing and changes to customers are refused with `clock_behind` until it catches up.
 - An `until` before today gets 400 if `since` is left out. So does a parameter of a deck, a schedule or a preview that's sent empty.
-- A schedule's edited rows are those that it sets and those that it removes. A preview is refused with `schedule_too_large` as the schedule would be.
+- A schedule's edited rows are those that it sets and those that it removes. A preview is refused with `schedule_too_large` as the JSON schedule would be.
 - A preview is only sent as JSON, so any other `format` gets 400. Its refusals come in the order 403, 400, 404, `stale_draft`, `no_edits`, `clock_behind`, `schedule_too_large`.
 - For a deck, a schedule or a preview that has waited for its turn, "today" is the day on which the turn comes.
 

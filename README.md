@@ -111,11 +111,18 @@ A request that would grow the data past the limit gets 507 with the code `storag
 ## Decks and schedules
 Notices and reviews compare published sheets. While notice periods overlap, a customer pays a mix of those, which is their *deck*. By longest prefix, it prices every number as their lookup does. It lists no redundant prefix, may hold a row that no sheet has, and can be longer than a sheet may be. `version` is that of their latest notice, whatever the date, or 0 if there's none.
 
-A schedule has a step for each day whose deck differs from the day before's. A step has its `date`, and the `edits` and `changes` between those two decks. Several steps that edit more than 250,000 rows in all get a 409 with the code `schedule_too_large`, so ask for fewer days. A single step is never refused for its size. A preview is also refused with `stale_draft`, `no_edits` or `clock_behind` where publishing would be.
+A schedule has a step for each day whose deck differs from the day before's. A step has its `date`, and the `edits` and `changes` between those two decks. A preview is refused with `stale_draft`, `no_edits` or `clock_behind` where publishing would be. A schedule or a preview gets a 409 with the code `schedule_too_large` past these limits:
+
+| What's limited | To | In | What to do |
+|-|-|-|-|
+| The rows that several steps edit in all | 250,000 | JSON and CSV | Ask for fewer days |
+| The prefixes in all the steps' `except` lists | 8,500,000 | JSON | Ask for fewer days, or for CSV |
+
+So a prefix above 249,999 others can change in 34 steps of one JSON schedule. A single step is never refused for its edits.
 
 A deck and a schedule take `format=json`, the default, or `format=csv`. CSV always has its header, its lines end in CR LF, and its rates have six decimal places. A deck's header is `prefix,rate`. A schedule's is `effective_on,action,prefix,rate`, where `action` is `set`, or `remove` with an empty rate.
 
-After 30 daily sheets of 250,000 prefixes, with 1% of the rows changed in each, each of these routes takes 1 to 5 seconds for a customer on 30 days' notice. That grows with the number of sheets that are pending on the days asked for. The limit on edits doesn't count `except`. If one prefix above all the others changes daily too, that month's schedule is 170 MB of JSON, and takes 6 seconds and about 700 MB of the 1 GB that a request may use. With 120 such sheets all waiting for one named date, these routes take 3 to 6 seconds.
+After 30 daily sheets of 250,000 prefixes, with 1% of the rows changed in each, each of these routes takes 1 to 5 seconds for a customer on 30 days' notice. That grows with the number of sheets that are pending on the days asked for. If one prefix above all the others changes daily too, that month's schedule is 170 MB of JSON, and takes 6 seconds and about 700 MB of the 1 GB that a request may use. With 120 such sheets all waiting for one named date, these routes take 3 to 6 seconds.
 
 ### Keeping a switch in step
 1. Fetch today's deck, and the schedule since the day after the deck's `date`. If their `version`s differ, a sheet was published in between, so fetch both again.
@@ -154,6 +161,7 @@ Here a notice's period runs to its `increases_on`, so it includes any wait for a
 **Decks, schedules and previews:**
 - A deck for any date prices every number exactly as that customer's lookup does, and lists no redundant prefix.
 - A schedule that's given has one step, in date order, for each day that was asked for whose deck differs from the day before's, and for no other. What's proved above of a review's `edits` and `changes` is true of each step and its two decks.
+- A CSV schedule is written from just the rows in which each of those days' decks differs from the day before's.
 - Applying those steps in order, to the deck for the day before `since`, reproduces each day's deck exactly.
 - A preview is exactly the schedule that publishing that draft at that moment, with the same named date or none, gives the customer. A draft's preview is refused just when publishing it, or that schedule, would be.
 
@@ -186,7 +194,7 @@ Here a notice's period runs to its `increases_on`, so it includes any wait for a
 - Uploading, editing and pruning save the sheet that was asked for, and a review's `summary` has the right counts.
 - Thirty customers who ask for the largest notice together all get it, from a server with 2 GB.
 - A server that has been filled with sheets, drafts, notices or keys still sends its largest notice, before and after a restart. The limit goes by an estimate, which leaves out the replies that are kept for a day for `idempotency-key`.
-- A schedule is refused just when it has several steps and too many edits.
+- A schedule is refused as too large just when it's past one of its limits. One that's within them is given, even by a full server with 2 GB.
 - Rows, changes and CSV lines are in the order of their prefixes as text, and a step is the same as a review of its two decks in every detail.
 - A deck, a schedule and a preview each take under 10 seconds with 30 of the largest sheets pending. That script can't move the clock, so it publishes them on one day, with their increases due on 30.
 - A named date doesn't affect a customer who's added afterwards, and `GET /sheets` shows it.

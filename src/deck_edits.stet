@@ -162,6 +162,10 @@ pub fn edits_by_day(history: [Offer], tree: Tree, days: [Day], max_rows: Int) ->
       and every prefix: Digits { has_edits_of(result, history, prefix, days) }
   }
 
+  claim if succeeds {
+    every day, _ in result { days.has(day) }
+  }
+
   var by_day = Map<Day, Edits>(), rows = 0
   for parent, children in tree.children {
     invariant every done in tree.prefixes {

@@ -3,7 +3,7 @@ import error
 import format { Flat }
 import json { Json }
 import time { Date }
-import server/http { Request }
+import server/http { Request, Response }
 import server/saved_state { Tx }
 import server/verbs { Verbs }
 import ./access { Analyst }
@@ -35,7 +35,7 @@ Wanted is http.Query { null_is_none = false }
 
 pub data Preview is Json { revision: Int, schedule: Flat<Schedule> }
 
-fn show(_: Analyst, request: Request, id: Str, _: Only<Wanted>, wanted: Wanted) -> Preview {
+fn show(_: Analyst, request: Request, id: Str, _: Only<Wanted>, wanted: Wanted) -> Response {
   claim before preview(_, draft_id, customer, asked, named, _) {
     draft_id == id
       and customer == wanted.customer
@@ -45,7 +45,10 @@ fn show(_: Analyst, request: Request, id: Str, _: Only<Wanted>, wanted: Wanted) 
 
   turns.read_today(request, (state, today) => {
     period = Period.of(wanted.since, wanted.until, today)
-    preview(state, id, wanted.customer, period, wanted.increases_on, today.day_number())
+    shown = preview(state, id, wanted.customer, period, wanted.increases_on, today.day_number())
+
+    // Returning the steps from the read would copy them, which doubles the memory that they take.
+    http.json_of(200, shown)
   })
 }
 

@@ -131,6 +131,20 @@ pub fn a_schedule_shows_nothing_else(
   proof_only(identical(first, second))
 }
 
+pub fn a_csv_schedule_shows_nothing_else(
+  one: State,
+  other: State,
+  customer: Str,
+  period: switches.Period,
+) -> ProofOnly<Bool> fails nothing {
+  proved require look_alike(one, other, customer)
+  claim result
+
+  first = outcome(() => switches.schedule_edits(one, customer, period))
+  second = outcome(() => switches.schedule_edits(other, customer, period))
+  proof_only(identical(first, second))
+}
+
 proof fn same_offers(one: State, other: State, customer: Str, version: Int) {
   require look_alike(one, other, customer)
   claim identical(billing.offers(one, customer, version), billing.offers(other, customer, version))

@@ -1,4 +1,5 @@
 // A customer's schedule: each day on which their deck changes, compared with the day before.
+import error
 import json { Json }
 import time { Date }
 import ./decks { is_deck, row_on }
@@ -11,6 +12,30 @@ import ./tree { next_below_is_in_range, Tree }
 import ./wire { ChangeView, EditsBody }
 
 pub data Step is Json { date: Date, edits: EditsBody, changes: List<ChangeView> }
+
+// `rows` is how many several steps may edit. A single edit can change a range that has a whole deck
+// as its `except`, so `exceptions` is how many of those the steps may list in all.
+pub data Limits { rows: Int, exceptions: Int }
+
+// Each of the days has just the rows in which its deck differs from the day before's, and no other
+// day has any.
+pub spec fn are_the_edits(
+  by_day: Map<Day, Edits>,
+  history: [Offer],
+  since: Day,
+  until: Day,
+) -> Bool {
+  (every day, edits in by_day {
+    since <= day <= until and every prefix, row in edits {
+      is_edited(history, prefix, day) and row == row_on(history, prefix, day)
+    }
+  })
+    and every day: Day, prefix: Digits {
+      if since <= day <= until and is_edited(history, prefix, day) {
+        by_day.get(day) is some(edits) and edits.has(prefix)
+      }
+    }
+}
 
 // This is what `review.review_of` claims of a draft and its base.
 spec fn Step.compares(self, before: Sheet, after: Sheet) -> Bool {
@@ -80,7 +105,35 @@ fn Step.of(day: Day, before: Sheet, after: Sheet, differences: Edits, tree: Tree
   }
 }
 
-pub fn steps_of(history: [Offer], since: Day, until: Day, max_rows: Int) -> List<Step> {
+// The edits of the steps that `steps_of` gives, without the work or the memory that their changes
+// take.
+pub fn edits_of(history: [Offer], since: Day, until: Day, limits: Limits) -> Map<Day, Edits> {
+  claim if succeeds { are_the_edits(result, history, since, until) }
+
+  days = deck_edits.turning_days(history, since, until)
+  prove every day: Day, prefix: Digits {
+    if since <= day <= until and not days.has(day) { not is_edited(history, prefix, day) }
+  } by {
+    deck_edits.other_days_have_no_edits(history, prefix, day)
+  }
+
+  eve: Day = (days.first() else return Map()) - 1
+  offers = staging.in_play(history, since: eve, until: until)
+  prove every day: Day, prefix: Digits {
+    if eve <= day <= until { row_on(offers, prefix, day) == row_on(history, prefix, day) }
+  }
+
+  prove every day in days { eve < day and since <= day <= until }
+  prove every day in days {
+    every prefix: Digits {
+      is_edited(offers, prefix, day) == is_edited(history, prefix, day)
+    }
+  }
+
+  deck_edits.edits_by_day(offers, decks.tree_of(offers), days, limits.rows)
+}
+
+pub fn steps_of(history: [Offer], since: Day, until: Day, limits: Limits) -> List<Step> {
   claim if succeeds { are_the_steps(result, history, since, until) }
 
   days = deck_edits.turning_days(history, since, until)
@@ -93,7 +146,7 @@ pub fn steps_of(history: [Offer], since: Day, until: Day, max_rows: Int) -> List
   eve: Day = (days.first() else return []) - 1
   offers = staging.in_play(history, since: eve, until: until)
   tree = decks.tree_of(offers)
-  by_day = deck_edits.edits_by_day(offers, tree, days, max_rows)
+  by_day = deck_edits.edits_by_day(offers, tree, days, limits.rows)
   first = decks.deck_from(offers, tree, eve)
 
   prove every day: Day, prefix: Digits {
@@ -110,7 +163,7 @@ pub fn steps_of(history: [Offer], since: Day, until: Day, max_rows: Int) -> List
   proof decks.rows_are_in_tree(offers, tree)
   prove every day in days { are_days_edits(by_day.get(day), history, tree, day) }
 
-  var steps = List<Step>(), before = first
+  var steps = List<Step>(), before = first, exceptions = 0
   for at, day in days {
     invariant tree.holds(before)
       and is_deck(before, history, if at == 0 { eve } else { days[at - 1] })
@@ -141,6 +194,14 @@ pub fn steps_of(history: [Offer], since: Day, until: Day, max_rows: Int) -> List
     spec edited = differences.entry_list()[0].key
     prove differences.has(edited) and before.get(edited) != after.get(edited)
     step = Step.of(day, before, after, differences, tree)
+    exceptions += step.changes.sum(change => change.except.size)
+    if exceptions > limits.exceptions {
+      fail error.conflict(
+        "these steps list more than {limits.exceptions} prefixes in `except`, so ask for fewer days, or for CSV",
+        code: "schedule_too_large",
+      )
+    }
+
     prove step.is_true_of(history)
     steps.push(step)
     before = after

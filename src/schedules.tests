@@ -19,6 +19,8 @@ fn model_steps(history: [Offer], since: Day, until: Day) -> List<Step> {
   steps
 }
 
+const roomy = Limits { rows: 1_000, exceptions: 1_000 }
+
 type FewDays = Int where 0 <= it <= 15
 
 test "the steps are what a review would make of each day's deck and the one before" (
@@ -27,8 +29,8 @@ test "the steps are what a review would make of each day's deck and the one befo
   more_days: FewDays,
 ) {
   (history, until) = (sample.history(), since + more_days)
-  expect steps_of(history, since, until, 1_000) == model_steps(history, since, until)
-  expect steps_of(history, -1, last_day, 1_000) == model_steps(history, -1, last_day)
+  expect steps_of(history, since, until, roomy) == model_steps(history, since, until)
+  expect steps_of(history, -1, last_day, roomy) == model_steps(history, -1, last_day)
 }
 
 test "several steps are refused just when they edit too many rows, and one step never is" (
@@ -39,11 +41,41 @@ test "several steps are refused just when they edit too many rows, and one step 
   (history, until) = (sample.history(), since + more_days)
   steps = model_steps(history, since, until)
   rows = steps.sum(step => step.edits.set.size + step.edits.remove.size)
-  expect steps_of(history, since, until, rows) == steps
+  expect steps_of(history, since, until, Limits { ..roomy, rows }) == steps
   if steps.size > 1 {
-    expect steps_of(history, since, until, rows - 1) fails error.Error { status: 409, .. }
+    expect steps_of(history, since, until, Limits { ..roomy, rows: rows - 1 }) fails error.Error {
+      status: 409,
+      ..,
+    }
   } else {
-    expect steps_of(history, since, until, 0) == steps
+    expect steps_of(history, since, until, Limits { ..roomy, rows: 0 }) == steps
+  }
+}
+
+test "steps are refused just when they list too many exceptions" (sample: SampleHistory) {
+  history = sample.history()
+  steps = model_steps(history, 0, last_day)
+  exceptions = steps.sum(step => step.changes.sum(change => change.except.size))
+  expect steps_of(history, 0, last_day, Limits { ..roomy, exceptions }) == steps
+  if exceptions > 0 {
+    too_few = Limits { ..roomy, exceptions: exceptions - 1 }
+    expect steps_of(history, 0, last_day, too_few) fails error.Error { status: 409, .. }
+  }
+}
+
+test "the edits alone are those of the steps, and are only refused for their rows" (
+  sample: SampleHistory,
+  since: FewDays,
+  more_days: FewDays,
+) {
+  (history, until) = (sample.history(), since + more_days)
+  steps = model_steps(history, since, until)
+  rows = steps.sum(step => step.edits.set.size + step.edits.remove.size)
+  expect edits_of(history, since, until, Limits { ..roomy, rows, exceptions: 0 })
+    == Map.of(steps, step => (step.date.day_number(), step.edits.edits()))
+  if steps.size > 1 {
+    too_few = Limits { ..roomy, rows: rows - 1 }
+    expect edits_of(history, since, until, too_few) fails error.Error { status: 409, .. }
   }
 }
 
@@ -53,13 +85,13 @@ fn offer(day: Day, take rows: List<(Digits, Rate)>) -> Offer {
 
 test "a prefix that no sheet edits joins the deck when it stops being redundant" {
   history = [offer(0, [(44, 2), (447, 2)]), offer(5, [(44, 1), (447, 2)])]
-  [step] = steps_of(history, 1, 99, 1_000) else panic("there should be one step")
+  [step] = steps_of(history, 1, 99, roomy) else panic("there should be one step")
   expect step.edits.set.map(row => row.prefix) == ["44", "447"]
   expect step.changes.size == 1 and step.changes[0].except == ["447"]
 }
 
 test "a change's exceptions pass over a prefix that neither deck lists" {
   history = [offer(0, [(44, 2), (447, 2), (4479, 5)]), offer(5, [(44, 1), (447, 1), (4479, 5)])]
-  [step] = steps_of(history, 1, 99, 1_000) else panic("there should be one step")
+  [step] = steps_of(history, 1, 99, roomy) else panic("there should be one step")
   expect step.changes.size == 1 and step.changes[0].except == ["4479"]
 }

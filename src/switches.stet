@@ -9,6 +9,7 @@ import server/verbs { Verbs }
 import ./access { Reader }
 import ./billing
 import ./decks
+import ./edits { Edits }
 import ./parameters { Only }
 import ./schedules { Step }
 import ./sheets { Digits, price, Sheet }
@@ -17,7 +18,7 @@ import ./state { State }
 import ./turns
 import ./wire { SheetBody }
 
-const max_edited_rows = 250_000
+const limits = schedules.Limits { rows: 250_000, exceptions: 8_500_000 }
 const last_date = Date { year: 9999, month: 12, day: 31 }
 
 pub fn add_routes(edit router: http.Router<Text>) {
@@ -111,24 +112,20 @@ pub fn Period.of(since: Date?, until: Date?, today: Date) -> Period {
 pub data Schedule is Json { version: Int, steps: List<Step> }
 
 pub fn Schedule.of(version: Int, history: [Offer], period: Period) -> Schedule {
-  Schedule {
-    version,
-    steps: schedules.steps_of(history, period.since, period.until, max_edited_rows),
-  }
+  Schedule { version, steps: schedules.steps_of(history, period.since, period.until, limits) }
 }
 
-fn Schedule.send_as(self, form: Format) -> Response {
-  if form is :json { return http.json_of(200, self) }
+fn edits_as_csv(by_day: Map<Day, Edits>) -> Response {
   var writer = csv.Writer.for_programs(',')
   writer.write_row(["effective_on", "action", "prefix", "rate"])
-  for Step { date, edits, .. } in @steps {
-    var lines = List<[Text; 4]>()
-    for row in edits.set { lines.push(["{date}", "set", row.prefix, row.rate.text()]) }
-    for prefix in edits.remove { lines.push(["{date}", "remove", prefix, ""]) }
-
-    // A deck's order is that of its prefixes as text.
-    lines.sort_by(([_, _, prefix, _]) => prefix[..])
-    for line in lines { writer.write_row(line) }
+  for day in by_day.keys().sorted() {
+    (date, edits) = ("{Date.from_day_number(day)}", by_day[day])
+    for prefix in wire.in_dialing_order(edits.keys()) {
+      match edits[prefix] {
+        some(rate) => writer.write_row([date, "set", "{prefix}", rate.text()])
+        none => writer.write_row([date, "remove", "{prefix}", ""])
+      }
+    }
   }
 
   csv_response(writer)
@@ -144,9 +141,16 @@ fn show_schedule(
     customer == reader.customer and asked.is_as_given(wanted.since, wanted.until)
   }
 
+  claim before schedule_edits(_, customer, asked) {
+    customer == reader.customer and asked.is_as_given(wanted.since, wanted.until)
+  }
+
   turns.read_today(request, (state, today) => {
     period = Period.of(wanted.since, wanted.until, today)
-    schedule(state, reader.customer, period).send_as(wanted.format)
+    match wanted.format {
+      :json => http.json_of(200, schedule(state, reader.customer, period))
+      :csv => edits_as_csv(schedule_edits(state, reader.customer, period))
+    }
   })
 }
 
@@ -163,4 +167,19 @@ pub fn schedule(state: State, customer: Str, period: Period) -> Schedule {
 
   if not state.customers.has(customer) { fail error.not_found() }
   Schedule.of(state.latest_version(), state.history(customer), period)
+}
+
+// CSV has only the edits, so it isn't held to the limit on exceptions.
+pub fn schedule_edits(state: State, customer: Str, period: Period) -> Map<Day, Edits> {
+  claim if succeeds {
+    schedules.are_the_edits(
+      result,
+      billing.offers(state, customer, state.latest_version()),
+      period.since,
+      period.until,
+    )
+  }
+
+  if not state.customers.has(customer) { fail error.not_found() }
+  schedules.edits_of(state.history(customer), period.since, period.until, limits)
 }
