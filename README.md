@@ -116,9 +116,12 @@ A schedule has a step for each day whose deck differs from the day before's. A s
 | What's limited | To | In | What to do |
 |-|-|-|-|
 | The rows that several steps edit in all | 250,000 | JSON and CSV | Ask for fewer days |
+| The rows that a single step edits | 1,000,000 | JSON and CSV | Load that day's deck, and ask for the schedule from the next day |
 | The prefixes in all the steps' `except` lists | 8,500,000 | JSON | Ask for fewer days, or for CSV |
 
-So a prefix above 249,999 others can change in 34 steps of one JSON schedule. A single step is never refused for its edits.
+So a prefix above 249,999 others can change in 34 steps of one JSON schedule.
+
+**What can still get 507.** A request may use 1 GB, and no limit above counts the sheets that have to be read. So a deck, a schedule or a preview can get 507 `over_memory` if the sheets that are in force or pending on its days list more than about 4 million different prefixes between them. Ask for fewer days, or for a date when those sheets' notice periods have ended. A reply that's near a limit also needs about 600 MB that the data and other requests aren't using. Without that, it gets 503 or 507, so ask again or for fewer days. A write gets 507 if the server or its disk is full.
 
 A deck and a schedule take `format=json`, the default, or `format=csv`. CSV always has its header, its lines end in CR LF, and its rates have six decimal places. A deck's header is `prefix,rate`. A schedule's is `effective_on,action,prefix,rate`, where `action` is `set`, or `remove` with an empty rate.
 
@@ -183,7 +186,7 @@ Here a notice's period runs to its `increases_on`, so it includes any wait for a
 - "Today" is the server's date. A clock that's set back is only noticed if it's before the last day on which anything was saved. Reads don't count. A sheet that's published while it goes unnoticed can change past prices and cut a notice period short.
 - They take a change to happen in one instant. That reads wait for one that's being saved at midnight is only tested, with a disk that takes seconds or minutes.
 - They start from an empty store, and take the store's own code on trust. Nothing checks the rows that were saved by an earlier release, or changed by hand.
-- They say nothing of how long a reply takes, or of a call that panics or runs out of memory. A very large schedule or preview can run out, and gets 507 (see REVIEWS.md).
+- They say nothing of how long a reply takes, or of a call that panics or runs out of memory. "Decks and schedules" says what can run out.
 
 ### Checked as it runs
 - On every write: only a manager publishes, issues keys or sets terms, only staff change a draft, the quotas hold, and the data doesn't grow past its limit.
@@ -194,7 +197,7 @@ Here a notice's period runs to its `increases_on`, so it includes any wait for a
 - Uploading, editing and pruning save the sheet that was asked for, and a review's `summary` has the right counts.
 - Thirty customers who ask for the largest notice together all get it, from a server with 2 GB.
 - A server that has been filled with sheets, drafts, notices or keys still sends its largest notice, before and after a restart. The limit goes by an estimate, which leaves out the replies that are kept for a day for `idempotency-key`.
-- A schedule is refused as too large just when it's past one of its limits. One that's within them is given, even by a full server with 2 GB.
+- A schedule is refused as too large just when it's past one of its limits. A full server with 2 GB gives the longest and the widest that the tests make within them.
 - Rows, changes and CSV lines are in the order of their prefixes as text, and a step is the same as a review of its two decks in every detail.
 - A deck, a schedule and a preview each take under 10 seconds with 30 of the largest sheets pending. That script can't move the clock, so it publishes them on one day, with their increases due on 30.
 - A named date doesn't affect a customer who's added afterwards, and `GET /sheets` shows it.

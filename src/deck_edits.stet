@@ -5,6 +5,7 @@
 import error
 import ./decks { row_on }
 import ./edits { Edits }
+import ./schedules { Limits }
 import ./sheets { Digits, price, Rate }
 import ./staging { billed, billed_with, Day, Offer }
 import ./tree { nearest_shorter, Tree }
@@ -153,9 +154,8 @@ spec fn are_true(by_day: Map<Day, Edits>, history: [Offer]) -> Bool {
   }
 }
 
-// Returns the edits for each of the days that has any. If several do, it gives up as soon as they
-// have more than `max_rows` in all.
-pub fn edits_by_day(history: [Offer], tree: Tree, days: [Day], max_rows: Int) -> Map<Day, Edits> {
+// Returns the edits for each of the days that has any. It gives up as soon as there are too many.
+pub fn edits_by_day(history: [Offer], tree: Tree, days: [Day], limits: Limits) -> Map<Day, Edits> {
   proved require decks.spans(tree, history)
   claim if succeeds {
     are_true(result, history)
@@ -201,9 +201,17 @@ pub fn edits_by_day(history: [Offer], tree: Tree, days: [Day], max_rows: Int) ->
         }
       }
 
-      if by_day.size > 1 and rows > max_rows {
+      if by_day.size > 1 and rows > limits.rows {
         fail error.conflict(
-          "these steps edit more than {max_rows} rows, so ask for fewer days",
+          "these steps edit more than {limits.rows} rows, so ask for fewer days",
+          code: "schedule_too_large",
+        )
+      }
+
+      if by_day.size == 1 and rows > limits.single_step_rows {
+        due = Moment.epoch() + 24h * by_day.keys()[0]
+        fail error.conflict(
+          "the step at {due} edits more than {limits.single_step_rows} rows, so load that day's deck",
           code: "schedule_too_large",
         )
       }

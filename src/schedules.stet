@@ -13,9 +13,10 @@ import ./wire { ChangeView, EditsBody }
 
 pub data Step is Json { date: Date, edits: EditsBody, changes: List<ChangeView> }
 
-// `rows` is how many several steps may edit. A single edit can change a range that has a whole deck
-// as its `except`, so `exceptions` is how many of those the steps may list in all.
-pub data Limits { rows: Int, exceptions: Int }
+// `rows` is how many rows several steps may edit in all, and `single_step_rows` how many a lone one
+// may. An edit can change a range that has a whole deck as its `except`, so `exceptions` is how
+// many of those the steps may list.
+pub data Limits { rows: Int, single_step_rows: Int, exceptions: Int }
 
 // Each of the days has just the rows in which its deck differs from the day before's, and no other
 // day has any.
@@ -130,7 +131,7 @@ pub fn edits_of(history: [Offer], since: Day, until: Day, limits: Limits) -> Map
     }
   }
 
-  deck_edits.edits_by_day(offers, decks.tree_of(offers), days, limits.rows)
+  deck_edits.edits_by_day(offers, decks.tree_of(offers), days, limits)
 }
 
 pub fn steps_of(history: [Offer], since: Day, until: Day, limits: Limits) -> List<Step> {
@@ -146,7 +147,7 @@ pub fn steps_of(history: [Offer], since: Day, until: Day, limits: Limits) -> Lis
   eve: Day = (days.first() else return []) - 1
   offers = staging.in_play(history, since: eve, until: until)
   tree = decks.tree_of(offers)
-  by_day = deck_edits.edits_by_day(offers, tree, days, limits.rows)
+  by_day = deck_edits.edits_by_day(offers, tree, days, limits)
   first = decks.deck_from(offers, tree, eve)
 
   prove every day: Day, prefix: Digits {

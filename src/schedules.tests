@@ -19,7 +19,7 @@ fn model_steps(history: [Offer], since: Day, until: Day) -> List<Step> {
   steps
 }
 
-const roomy = Limits { rows: 1_000, exceptions: 1_000 }
+const roomy = Limits { rows: 1_000, single_step_rows: 1_000, exceptions: 1_000 }
 
 type FewDays = Int where 0 <= it <= 15
 
@@ -33,7 +33,7 @@ test "the steps are what a review would make of each day's deck and the one befo
   expect steps_of(history, -1, last_day, roomy) == model_steps(history, -1, last_day)
 }
 
-test "several steps are refused just when they edit too many rows, and one step never is" (
+test "several steps are refused just when they edit too many rows, and one step has its own limit" (
   sample: SampleHistory,
   since: FewDays,
   more_days: FewDays,
@@ -48,7 +48,13 @@ test "several steps are refused just when they edit too many rows, and one step 
       ..,
     }
   } else {
-    expect steps_of(history, since, until, Limits { ..roomy, rows: 0 }) == steps
+    expect steps_of(history, since, until, Limits { ..roomy, rows: 0, single_step_rows: rows })
+      == steps
+    if rows > 0 {
+      too_few = Limits { ..roomy, single_step_rows: rows - 1 }
+      expect steps_of(history, since, until, too_few) fails error.Error { status: 409, .. }
+      expect edits_of(history, since, until, too_few) fails error.Error { status: 409, .. }
+    }
   }
 }
 

@@ -18,7 +18,12 @@ import ./state { State }
 import ./turns
 import ./wire { SheetBody }
 
-const limits = schedules.Limits { rows: 250_000, exceptions: 8_500_000 }
+const limits = schedules.Limits {
+  rows: 250_000,
+  single_step_rows: 1_000_000,
+  exceptions: 8_500_000,
+}
+
 const last_date = Date { year: 9999, month: 12, day: 31 }
 
 pub fn add_routes(edit router: http.Router<Text>) {
