@@ -1,7 +1,7 @@
 # Notes
 
 ## Open questions
-- **What if a named date comes before a customer's notice period ends?** The ticket says that increases take effect on the named date, but that would break rule 1. So the sheet is published, and that customer's increases wait for their notice period, as their notice shows. Other customers get the named date, and it's the one that `GET /sheets` shows. Should the manager be warned, or refused?
+- **Should a route that takes no body refuse one?** "Parameter" is taken to mean one in the query. A route that takes a JSON body refuses a field that it doesn't know, but the others, such as `DELETE /drafts/:id` and pruning, don't read a body at all.
 
 ## What must always hold
 1. No number's price rises before my notice period ends, whatever edit caused the rise.
@@ -32,7 +32,7 @@
 - A request that gives a prefix twice, or removes one that the draft doesn't list, is refused as a whole.
 - Any analyst may edit any draft, and a manager may publish their own. Publishing removes the draft.
 - A draft with no edits can't be published. Nor can one that was begun before the latest sheet, since it would undo that sheet. To carry it over, send its review's `edits` to a new draft.
-- A named date holds back later sheets' increases even if its own sheet has none, and a change of notice period doesn't lift it. It can't be taken back, and it doesn't put off an increase that an earlier notice announced.
+- A named date holds back later sheets' increases even if its own sheet has none, and a change of notice period doesn't lift it. It doesn't put off an increase that an earlier notice announced.
 - A named date that's out of range gets 400 before the draft is looked at, so before a 404 or a 409.
 - A parameter that a route doesn't take is refused even if it's empty, and `field` names the first. That comes after 401, 403 and the 404 for another customer's path, and before any other fault in the query or the body.
 - A full server also refuses a new customer or key, and refuses to publish if there's no room for the notices. That 507 comes after the route's own refusals.
@@ -49,10 +49,13 @@
 SPEC.md leaves these open, and the owner has accepted each answer.
 - **Do customers have different prices?** No. There's one series of sheets, and only the notice period differs.
 - **When does a notice period end?** Dates are in UTC, and the day of publication doesn't count. With 7 days' notice, a sheet published at any time on March 1 raises prices on March 9. With 0 days, it raises them on March 2. A later date that's named for that sheet, or for an earlier one since the customer was added, extends the period to that date.
+- **What if a named date comes before a customer's notice period ends?** They keep their period, as their notice shows, and the manager isn't warned or refused. `GET /sheets` shows the date that was named.
+- **Can a named date or a mistyped decrease be taken back?** No.
 - **Is it an increase when a number is left with no rate at all?** It waits for the notice period as one does, since losing a destination hurts at least as much. A number's first rate applies at once.
 - **What if a withdrawn number is priced again?** If that's by the day that the withdrawal is due, the withdrawal is called off, and a higher rate waits for its own notice period. Once the customer has gone a whole day with no rate for it, it's a new destination, and any rate applies at once.
 - **Should a review flag that as a hidden increase?** It doesn't. A review and a notice compare two sheets, so both call it a `new_destination`, dated that day, even for a customer who's still on the old rate.
 - **Which is "the previous sheet" while an earlier increase is still pending?** The one that was last published. The earlier notice keeps its date, and until then the customer pays the lowest price of the sheets involved.
 - **Can a notice period be changed?** Yes, by a manager, and notices that were already issued keep their dates. A longer period applies to the next sheet. After a change to a shorter one, no increase comes until the old period has passed, counted from the day of the change. So a period that's entered too long can't be taken back at once.
 - **What if the server's clock runs ahead by mistake?** If anything is saved meanwhile, even a draft, then publishing and changes to customers are refused until that date really comes. Nothing overrides this, since the server can't tell it from a clock that's set back.
+- **How soon is a slow clock noticed?** Only when its date is before that of the last saved change.
 - **How long are old sheets kept?** For good, and in memory, so that any past date can be looked up. Publishing the largest sheet daily would take about 4 GB more each year, and so 6 GB more of `STET_MEMORY`.

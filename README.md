@@ -78,7 +78,7 @@ Every route but `GET /healthz` needs a bearer token. A manager can do all that a
 | | `GET /customers/:customer/deck?date=…` | Gives the `date`, the `version` and all the `rates` that they pay then. `date` defaults to today |
 | | `GET /customers/:customer/schedule?since=…&until=…` | Gives the `version`, and the `steps` by which their deck changes. Both dates are included. `since` defaults to today, and `until` to no end |
 
-A route takes no query parameters but those shown here, and a list's `from` and `limit` or a `format` where they're described below. Any other gets 400 with the code `unknown_parameter` and its name in `field`, and nothing is changed. Only `/healthz` ignores them.
+A route takes just the query parameters that are shown here, and the `from`, `limit` or `format` that are described below. Any other gets 400 with the code `unknown_parameter` and its name in `field`, and nothing is changed. Only `/healthz` ignores them.
 
 A list has `items` and `next`. Pass `next` as `?from=` for the following page, with a `limit` of up to 200.
 
@@ -193,6 +193,7 @@ Here a notice's period runs to its `increases_on`, so it includes any wait for a
 - On every lookup: the store gives a customer's notices in order of version.
 
 ### Only tested
+The tests that fill a server with 2 GB aren't part of the gate. `slow/run.sh` runs them.
 - The staff's routes refuse a customer. A test also runs the server with and without another customer, their new terms or a draft, and compares all that a customer is sent.
 - Uploading, editing and pruning save the sheet that was asked for, and a review's `summary` has the right counts.
 - Thirty customers who ask for the largest notice together all get it, from a server with 2 GB.
