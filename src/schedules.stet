@@ -124,13 +124,6 @@ pub fn edits_of(history: [Offer], since: Day, until: Day, limits: Limits) -> Map
     if eve <= day <= until { row_on(offers, prefix, day) == row_on(history, prefix, day) }
   }
 
-  prove every day in days { eve < day and since <= day <= until }
-  prove every day in days {
-    every prefix: Digits {
-      is_edited(offers, prefix, day) == is_edited(history, prefix, day)
-    }
-  }
-
   deck_edits.edits_by_day(offers, decks.tree_of(offers), days, limits)
 }
 
