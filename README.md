@@ -166,7 +166,7 @@ Here a notice's period runs to its `increases_on`, so it includes any wait for a
 - A schedule that's given has one step, in date order, for each day that was asked for whose deck differs from the day before's, and for no other. What's proved above of a review's `edits` and `changes` is true of each step and its two decks.
 - A CSV schedule is written from just the rows in which each of those days' decks differs from the day before's.
 - Applying those steps in order, to the deck for the day before `since`, reproduces each day's deck exactly.
-- A preview is exactly the schedule that publishing that draft at that moment, with the same named date or none, gives the customer. A draft's preview is refused just when publishing it, or that schedule, would be.
+- A preview is exactly the schedule that publishing that draft at that moment, with the same named date or none, gives the customer. A draft's preview is refused just when publishing it, or that schedule as JSON, would be, unless that's because the server is full.
 
 **Stored data,** for every route. These are checked on every write too:
 - A published sheet is the draft at the revision that's recorded as approved, and that draft began as the latest sheet. Every edit gives a draft a new revision.
