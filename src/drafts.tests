@@ -1,6 +1,7 @@
+import json
 import tasks
 import server/scenarios
-import ./scenes { new_analyst, new_customer, new_draft, with_server }
+import ./scenes { edited_draft, fault, manager, new_analyst, new_customer, new_draft, with_server }
 
 with scenarios
 
@@ -67,5 +68,32 @@ test "a customer can't see a draft" {
   with_server(() => {
     draft = new_draft(new_analyst("ann"))
     expect new_customer("acme", 7).get("{draft}/rates").status() == 403
+  })
+}
+
+test "pruning and discarding ignore a body" {
+  with_server(() => {
+    ann = new_analyst("ann")
+    draft = edited_draft(ann, `{"set":[{"prefix":"44","rate":0.05},{"prefix":"447","rate":0.05}]}`)
+    body = `{"dry_run": true}`
+    pruned = ann.post("{draft}/prune", body)
+    expect pruned.status() == 200
+    expect pruned.int_at("prefixes") == 1 and pruned.int_at("revision") == 3
+
+    expect ann.call("DELETE", draft, body).status() == 204
+    expect ann.get(draft).status() == 404
+  })
+}
+
+fn draft_titled(title: Str) -> scenarios.Reply {
+  manager().post("/drafts", json.object().put("title", title).finish())
+}
+
+test "a title has 1 to 200 characters, however many bytes they take" {
+  with_server(() => {
+    expect draft_titled("é".repeat(200)).status() == 201
+    for title in ["é".repeat(201), ""] {
+      expect fault(draft_titled(title)) == (400, "bad_request", "title")
+    }
   })
 }

@@ -111,3 +111,18 @@ test "publishing a pruned sheet changes no price, even while an increase is pend
     expect rate(acme, "4470", "2027-03-09") == "0.020000"
   })
 }
+
+test "a prefix with all ten below it isn't pruned, and prices the number that's as short" {
+  with_server(() => {
+    acme = new_customer("acme", 7)
+    draft = edited_draft(manager(), set("44", "0.05"))
+    for prefix in 440..=449 {
+      expect manager().post("{draft}/edits", set("{prefix}", "0.01")).status() == 200
+    }
+
+    expect manager().post("{draft}/prune", "").int_at("prefixes") == 11
+    expect publish(draft).status() == 201
+    expect rate(acme, "44", "2027-03-01") == "0.050000"
+    expect rate(acme, "4400", "2027-03-01") == "0.010000"
+  })
+}

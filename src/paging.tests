@@ -1,5 +1,7 @@
 import server/scenarios
-import ./scenes { manager, new_customer, new_draft, publish_edits, set, with_server }
+import ./scenes {
+  add_customer, fault, manager, new_customer, new_draft, publish_edits, set, with_server,
+}
 
 with scenarios
 
@@ -32,5 +34,21 @@ test "another customer's cursor shows none of their notices" {
     theirs = acm.get("/customers/acm/notices?limit=1")
     reply = acme.get("/customers/acme/notices?from={theirs.text_at("next")}")
     expect not reply.contains(theirs.text_at("items.0.increases_on"))
+  })
+}
+
+test "a page has 50 items unless 1 to 200 are asked for, and a junk cursor gives the first" {
+  with_server(() => {
+    for i in 0..51 { expect add_customer("customer-{i}", 7).status() == 201 }
+
+    first = manager().get("/customers")
+    expect first.int_at("items.size") == 50 and first.json_at("next") != "null"
+    expect manager().get("/customers?from=junk").body == first.body
+
+    whole = manager().get("/customers?limit=200")
+    expect whole.int_at("items.size") == 51 and whole.json_at("next") == "null"
+    for limit in [0, 201] {
+      expect fault(manager().get("/customers?limit={limit}")) == (400, "bad_request", "limit")
+    }
   })
 }

@@ -1,6 +1,6 @@
 import server/scenarios { anonymous, served_routes, stored_rows }
 import ./scenes {
-  edited_draft, holder_of, issue_key, manager, new_analyst, new_customer, publish_edits, set,
+  edited_draft, fault, holder_of, issue_key, manager, new_analyst, new_customer, publish_edits, set,
   with_server,
 }
 
@@ -115,5 +115,21 @@ test "every route refuses just the parameters that it doesn't take, and changes 
     }
 
     expect stored_rows() == saved
+  })
+}
+
+test "of several faults in a query, the first unknown parameter is the one that's named" {
+  with_server(() => {
+    (acme, zen) = (new_customer("acme", 7), new_customer("zen", 0))
+    path = "/customers/acme/deck?date=soon&b=1&a=1"
+    expect fault(acme.get(path)) == (400, "unknown_parameter", "b")
+    expect zen.get(path).status() == 404
+  })
+}
+
+test "a parameter that's given twice is refused" {
+  with_server(() => {
+    refusal = new_customer("acme", 7).get("/customers/acme/deck?date=2027-03-01&date=2027-03-02")
+    expect fault(refusal) == (400, "bad_request", "date")
   })
 }

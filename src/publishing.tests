@@ -50,6 +50,24 @@ test "of two drafts that are published together, one is refused as stale" {
   })
 }
 
+test "a stale draft is carried over by sending its review's edits to a new one" {
+  with_server(() => {
+    publish_edits(`{"set":[{"prefix":"44","rate":0.05},{"prefix":"447","rate":0.01}]}`)
+    stale = edited_draft(manager(), `{"remove":["447"]}`)
+    publish_edits(set("33", "0.02"))
+    refusal = publish(stale)
+    expect refusal.status() == 409 and refusal.text_at("error") == "stale_draft"
+
+    review = manager().get("{stale}/review")
+    expect review.int_at("base_version") == 1
+    expect review.json_at("edits") == `{"set":[],"remove":["447"]}`
+
+    publish_edits(review.json_at("edits"))
+    expect manager().get("/sheets/3").json_at("rates")
+      == `[{"prefix":"33","rate":0.020000},{"prefix":"44","rate":0.050000}]`
+  })
+}
+
 test "an edit that races with publishing is never published unseen" {
   with_server(() => {
     draft = edited_draft(manager(), set("44", "1"))
@@ -136,6 +154,26 @@ test "two sheets' increases each come on their own named date" {
       expect days.map(date => rate(customer, "4477", date))
         == ["0.010000", "0.030000", "0.030000", "0.040000"]
     }
+  })
+}
+
+test "a named date on a sheet with no increase holds back later increases, but not earlier ones" {
+  with_server(() => {
+    acme = new_customer("acme", 7)
+    publish_edits(`{"set":[{"prefix":"44","rate":0.05},{"prefix":"5","rate":0.02}]}`)
+    publish_edits(set("44", "0.06"))
+    publish_edits(set("5", "0.01"), "2027-04-01")
+    publish_edits(set("44", "0.07"))
+
+    expect rate(acme, "5", "2027-03-01") == "0.010000"
+    days = ["2027-03-08", "2027-03-09", "2027-03-31", "2027-04-01"]
+    expect days.map(date => rate(acme, "44", date))
+      == ["0.050000", "0.060000", "0.060000", "0.070000"]
+    expect acme.get("/customers/acme/schedule?since=2027-03-02&format=csv").body.lines() == [
+      "effective_on,action,prefix,rate",
+      "2027-03-09,set,44,0.060000",
+      "2027-04-01,set,44,0.070000",
+    ]
   })
 }
 

@@ -100,3 +100,8 @@ pub fn outline(reply: Reply) -> List<Text> {
     "{step.date}: {changes.join(", ")}"
   })
 }
+
+// Returns a refusal's status, its code, and the field that it blames.
+pub fn fault(refusal: Reply) -> (Int, Text, Text) {
+  (refusal.status(), refusal.text_at("error"), refusal.text_at("field"))
+}
