@@ -5,13 +5,13 @@ import tasks
 import server/access_test { Customer }
 import server/request_search
 import server/scenarios { day, move_clock, power_loss, start }
-import ./samples { model_price, numbers, SampleSheet }
+import ./samples { DaysUpTo, model_apply, model_rows, numbers, SampleSheet }
 import ./scenes {
-  add_customer, edited_draft, holder_of, issue_key, manager, new_analyst, new_customer, new_draft,
-  publish, publish_edits, rate, set, with_server,
+  add_customer, date_of, draft_of, earliest_increase, edited_draft, holder_of, issue_key, manager,
+  new_analyst, new_customer, new_draft, own, publish, publish_edits, rate, set, with_server,
 }
 import ./sheets { Rate, Sheet }
-import ./wire { EditsBody, SheetBody }
+import ./wire { EditsBody }
 
 with scenarios
 
@@ -83,9 +83,8 @@ test "whatever fails, a sheet is published with all of its notices or not at all
     published = manager().get("/sheets").int_at("items.size")
     if reply.end is :status(201) { expect published == 1 }
     for client in clients {
-      expect client.get("/customers/{client.name}/notices").int_at("items.size") == published
-      earliest = client.get("/customers/{client.name}").text_at("earliest_increase_on")
-      expect (earliest == "2027-05-01") == (names_a_date and published == 1)
+      expect own(client, "notices").int_at("items.size") == published
+      expect (earliest_increase(client) == "2027-05-01") == (names_a_date and published == 1)
     }
 
     expect retried.post("{draft}/publish", approval).status() == 201
@@ -136,23 +135,12 @@ test "a named date holds for just those who were customers first, whatever races
   })
 }
 
-type FewDays = Int where 0 <= it <= 2
-
-fn date(days_from_start: Int) -> Text { "2027-03-{(1 + days_from_start).zero_pad(2)}" }
-
 data NoticeEdits is Json { edits: EditsBody }
 
-// Applies a notice as a customer's own program would, with none of the server's code.
-fn apply_notice(edit rates: Map<Text, Rate>, notice: Str) {
-  edits = json.decode<NoticeEdits>(notice).edits
-  for prefix in edits.remove { expect rates.swap_remove(prefix) is not none }
-  for row in edits.set { rates[row.prefix] = row.rate }
-}
-
 test "notices rebuild each sheet, and lookups agree with a model" (
-  notice_days: FewDays,
+  notice_days: DaysUpTo<2>,
   first: SampleSheet,
-  later: [(FewDays, SampleSheet); 3],
+  later: [(DaysUpTo<2>, SampleSheet); 3],
 ) {
   with_server(() => {
     acme = new_customer("acme", notice_days)
@@ -160,15 +148,15 @@ test "notices rebuild each sheet, and lookups agree with a model" (
     for (gap, sample) in [(0, first), later[0], later[1], later[2]] {
       move_clock(day * gap)
       today += gap
-      (draft, sheet) = (new_draft(manager()), sample.sheet())
-      expect manager().put("{draft}/rates", json.encode(SheetBody.of(sheet))).status() == 200
+      sheet = sample.sheet()
       is_new = sheet != (published.last()?.1 else Sheet())
-      expect publish(draft).status() == if is_new { 201 } else { 409 }
+      expect publish(draft_of(sheet)).status() == if is_new { 201 } else { 409 }
       if not is_new { continue }
 
       published.push((today, sheet))
-      apply_notice(edit rebuilt, acme.get("/customers/acme/notices/{published.size}").body)
-      expect rebuilt == Map.of(sheet.keys(), prefix => ("{prefix}", sheet[prefix]))
+      notice = json.decode<NoticeEdits>(own(acme, "notices/{published.size}").body)
+      model_apply(edit rebuilt, notice.edits)
+      expect rebuilt == model_rows(sheet)
     }
 
     power_loss()
@@ -176,7 +164,7 @@ test "notices rebuild each sheet, and lookups agree with a model" (
     for on in 0..=today + notice_days + 1 {
       number = sim.one_of(numbers)
       expected = samples.model_rate_on(published, notice_days, number, on)
-      expect rate(acme, "{number}", date(on)) == json.encode(expected)
+      expect rate(acme, "{number}", date_of(on)) == json.encode(expected)
     }
   })
 }

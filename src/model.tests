@@ -3,15 +3,15 @@
 import json { Json }
 import sim
 import server/scenarios { day, move_clock, power_loss, start, TestClient }
-import ./samples { model_price, numbers, SampleSheet }
-import ./scenes { manager, new_customer, new_draft, publish, rate, with_server }
+import ./samples { DaysUpTo, model_apply, model_price, model_rows, numbers, SampleSheet }
+import ./scenes {
+  date_of, draft_of, earliest_increase, manager, new_customer, own, publish, rate, with_server,
+}
 import ./sheets { Digits, Rate, Sheet }
 import ./switches { Schedule }
 import ./wire { EditsBody, SheetBody }
 
 with scenarios
-
-fn date(days_from_start: Int) -> Text { "2027-03-{(1 + days_from_start).zero_pad(2)}" }
 
 data Told { version: Int, sheet: Sheet, issued_on: Int, increases_on: Int }
 
@@ -108,15 +108,14 @@ fn Account.check_notice(self, at: Size) {
     (@told[at - 1].version, @told[at - 1].sheet)
   }
 
-  reply = @client.get("/customers/{@client.name}/notices/{told.version}")
-  notice = json.decode<Notice>(reply.body)
+  notice = json.decode<Notice>(own(@client, "notices/{told.version}").body)
   expect notice.previous_version == previous_version
-  expect (notice.issued_on, notice.increases_on) == (date(told.issued_on), date(told.increases_on))
+  expect (notice.issued_on, notice.increases_on)
+    == (date_of(told.issued_on), date_of(told.increases_on))
 
-  var rebuilt = Map.of(previous.keys(), prefix => ("{prefix}", previous[prefix]))
-  for prefix in notice.edits.remove { expect rebuilt.swap_remove(prefix) is not none }
-  for row in notice.edits.set { rebuilt[row.prefix] = row.rate }
-  expect rebuilt == Map.of(told.sheet.keys(), prefix => ("{prefix}", told.sheet[prefix]))
+  var rebuilt = model_rows(previous)
+  model_apply(edit rebuilt, notice.edits)
+  expect rebuilt == model_rows(told.sheet)
 
   for number in numbers {
     (old_rate, new_rate) = (model_price(previous, number), model_price(told.sheet, number))
@@ -127,7 +126,7 @@ fn Account.check_notice(self, at: Size) {
     expect change.kind == kind_of(old_rate, new_rate)
 
     waits = change.kind is "increase" | "withdrawn"
-    expect change.effective_on == date(if waits { told.increases_on } else { told.issued_on })
+    expect change.effective_on == date_of(if waits { told.increases_on } else { told.issued_on })
   }
 
   // The lookup bears out what the notice says, whichever other notices overlap it.
@@ -135,7 +134,7 @@ fn Account.check_notice(self, at: Size) {
   change = sim.one_of(notice.changes)
   number = numbers.first_where(one => change.covers(one)) else panic("a change covers its prefix")
   if change.kind is "increase" | "withdrawn" {
-    expect is_at_most(@look_up(number, date(told.increases_on - 1)), change.old_rate)
+    expect is_at_most(@look_up(number, date_of(told.increases_on - 1)), change.old_rate)
   } else {
     expect is_at_most(@look_up(number, change.effective_on), change.new_rate)
   }
@@ -158,32 +157,31 @@ fn Account.deck(self, on: Int) -> Map<Text, Rate> {
 
 // Follows the schedule as a switch would, from the deck for the day before `since`.
 fn Account.check_schedule(self, since: Int, last_day: Int) {
-  path = "/customers/{@client.name}"
-  steps = json.decode<Schedule>(@client.get("{path}/schedule?since={date(since)}").body).steps
+  steps = json.decode<Schedule>(own(@client, "schedule?since={date_of(since)}").body).steps
   var loaded = @deck(since - 1)
   for on in since..=last_day {
-    step = steps.first_where(one => "{one.date}" == date(on))
+    step = steps.first_where(one => "{one.date}" == date_of(on))
     expect (step is none) == (loaded == @deck(on))
-    if step is some(due) {
-      for prefix in due.edits.remove { expect loaded.swap_remove(prefix) is not none }
-      for row in due.edits.set { loaded[row.prefix] = row.rate }
-    }
-
+    if step is some(due) { model_apply(edit loaded, due.edits) }
     expect loaded == @deck(on)
   }
 
-  rates = json.decode<SheetBody>(@client.get("{path}/deck?date={date(since)}").body).rates
+  rates = json.decode<SheetBody>(own(@client, "deck?date={date_of(since)}").body).rates
   expect Map.of(rates, row => ("{row.prefix}", row.rate)) == @deck(since)
 }
 
 // One name begins with another, so that their rows are next to each other in the store.
 type Who = acme | acme2 | zenith
-type Gap = Int where 0 <= it <= 2
-type NoticeDays = Int where 0 <= it <= 6
 type DaysAhead = Int where 1 <= it <= 12
 
 // Some days pass, a customer joins or gets a new notice period, and then a sheet may be published.
-data Step { gap: Gap, who: Who, notice_days: NoticeDays, publishes: SampleSheet, names: DaysAhead? }
+data Step {
+  gap: DaysUpTo<2>,
+  who: Who,
+  notice_days: DaysUpTo<6>,
+  publishes: SampleSheet,
+  names: DaysAhead?,
+}
 
 fn play(steps: [Step]) {
   var accounts = Map<Text, Account>(), latest = Sheet(), version = 0, today = 0
@@ -202,9 +200,9 @@ fn play(steps: [Step]) {
       accounts[who.name] = account
     }
 
-    (draft, sheet) = (new_draft(manager()), publishes.sheet())
-    expect manager().put("{draft}/rates", json.encode(SheetBody.of(sheet))).status() == 200
-    increases_on = names.map(ahead => date(today + ahead))
+    sheet = publishes.sheet()
+    draft = draft_of(sheet)
+    increases_on = names.map(ahead => date_of(today + ahead))
     parameter = increases_on.map(on => "&increases_on={on}") else ""
     preview = manager().get("{draft}/preview?customer={who.name}{parameter}")
     expect preview.status() == if sheet == latest { 409 } else { 200 }
@@ -223,10 +221,10 @@ fn play(steps: [Step]) {
 
   power_loss()
   start([])
-  for name, account in accounts {
+  for _, account in accounts {
     earliest = account.earliest_increase(today)
-    expect account.client.get("/customers/{name}").text_at("earliest_increase_on") == date(earliest)
-    listed = account.client.get("/customers/{name}/notices")
+    expect earliest_increase(account.client) == date_of(earliest)
+    listed = own(account.client, "notices")
     expect listed.int_at("items.size") == account.told.size
     for at, told in account.told {
       expect listed.int_at("items.{at}.version") == told.version
@@ -235,7 +233,7 @@ fn play(steps: [Step]) {
 
     for on in 0..=earliest {
       number = sim.one_of(numbers)
-      expect account.look_up(number, date(on)) == account.pays(number, on)
+      expect account.look_up(number, date_of(on)) == account.pays(number, on)
     }
 
     account.check_schedule(sim.one_of(List.filled_by(earliest + 1, on => on)), earliest)

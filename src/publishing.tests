@@ -1,9 +1,9 @@
 import json
 import tasks
-import server/scenarios { day, kill, move_clock, start, TestClient }
+import server/scenarios { day, kill, move_clock, start }
 import ./scenes {
-  edited_draft, manager, new_analyst, new_customer, new_draft, publish, publish_edits, rate, set,
-  with_a_mixed_draft, with_server,
+  earliest_increase, edited_draft, manager, new_analyst, new_customer, new_draft, own, publish,
+  publish_edits, rate, set, with_a_mixed_draft, with_server,
 }
 
 with scenarios
@@ -84,14 +84,6 @@ test "an edit that races with publishing is never published unseen" {
   })
 }
 
-fn notice(customer: TestClient, version: Int) -> scenarios.Reply {
-  customer.get("/customers/{customer.name}/notices/{version}")
-}
-
-fn earliest_increase(customer: TestClient) -> Text {
-  customer.get("/customers/{customer.name}").text_at("earliest_increase_on")
-}
-
 test "increases and withdrawals wait for a named date, and decreases don't" {
   restarts = each(false, true)
   with_a_mixed_draft((acme, zen, draft) => {
@@ -105,7 +97,7 @@ test "increases and withdrawals wait for a named date, and decreases don't" {
     expect sheets.json_at("items.0.increases_on") == "null"
     expect sheets.text_at("items.1.increases_on") == "2027-04-01"
     for customer in [acme, zen] {
-      told = notice(customer, 2)
+      told = own(customer, "notices/2")
       expect told.text_at("increases_on") == "2027-04-01" and told.int_at("changes.size") == 3
       for at, change in [
         "44 [447] decrease false 0.030000 2027-03-02",
@@ -136,7 +128,7 @@ test "a later sheet waits for a named date, even if it names an earlier one" {
     reply = publish(edited_draft(manager(), set("44", "0.04")), named)
     expect reply.json_at("increases_on") == json.encode(named)
     for customer in [acme, zen] {
-      expect notice(customer, 3).text_at("increases_on") == "2027-04-01"
+      expect own(customer, "notices/3").text_at("increases_on") == "2027-04-01"
       expect rate(customer, "4420", "2027-03-31") == "0.030000"
       expect rate(customer, "4477", "2027-03-31") == "0.010000"
       for number in ["4420", "4477"] { expect rate(customer, number, "2027-04-01") == "0.040000" }
@@ -169,7 +161,7 @@ test "a named date on a sheet with no increase holds back later increases, but n
     days = ["2027-03-08", "2027-03-09", "2027-03-31", "2027-04-01"]
     expect days.map(date => rate(acme, "44", date))
       == ["0.050000", "0.060000", "0.060000", "0.070000"]
-    expect acme.get("/customers/acme/schedule?since=2027-03-02&format=csv").body.lines() == [
+    expect own(acme, "schedule?since=2027-03-02&format=csv").body.lines() == [
       "effective_on,action,prefix,rate",
       "2027-03-09,set,44,0.060000",
       "2027-04-01,set,44,0.070000",
@@ -182,7 +174,7 @@ test "a named date doesn't affect a customer who's added afterwards" {
     expect publish(draft, "2027-04-01").status() == 201
     move_clock(day * 2)
     late = new_customer("late", 7)
-    expect late.get("/customers/late/deck").json_at("rates") == `[{"prefix":"44","rate":0.030000}]`
+    expect own(late, "deck").json_at("rates") == `[{"prefix":"44","rate":0.030000}]`
     expect earliest_increase(late) == "2027-03-12"
 
     publish_edits(set("44", "0.04"))
@@ -193,8 +185,8 @@ test "a named date doesn't affect a customer who's added afterwards" {
 test "a named date doesn't cut a notice period short" {
   with_a_mixed_draft((acme, zen, draft) => {
     expect publish(draft, "2027-03-03").text_at("increases_on") == "2027-03-03"
-    expect notice(zen, 2).text_at("increases_on") == "2027-03-03"
-    expect notice(acme, 2).text_at("increases_on") == "2027-03-10"
+    expect own(zen, "notices/2").text_at("increases_on") == "2027-03-03"
+    expect own(acme, "notices/2").text_at("increases_on") == "2027-03-10"
     expect rate(acme, "4477", "2027-03-09") == "0.010000"
   })
 }
@@ -235,6 +227,6 @@ test "a null date is the same as none" {
   with_a_mixed_draft((acme, _, draft) => {
     reply = manager().post("{draft}/publish", `{"revision":2,"increases_on":null}`)
     expect reply.json_at("increases_on") == "null"
-    expect notice(acme, 2).text_at("increases_on") == "2027-03-10"
+    expect own(acme, "notices/2").text_at("increases_on") == "2027-03-10"
   })
 }

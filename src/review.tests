@@ -1,8 +1,6 @@
-import json
 import server/scenarios
 import ./samples { model_price, SampleSheet }
-import ./scenes { edited_draft, manager, new_analyst, new_draft, publish, uk_rates, with_server }
-import ./sheets { Sheet }
+import ./scenes { draft_of, edited_draft, manager, new_analyst, publish, uk_rates, with_server }
 
 with scenarios
 
@@ -31,12 +29,6 @@ test "a review counts each kind of change" {
       == `{"increases":1,"hidden_increases":0,"decreases":1,"withdrawn":1,"new_destinations":1,"redundant_prefixes":1}`
     expect shown.json_at("changes.1.new_rate") == "null"
   })
-}
-
-fn draft_of(sheet: Sheet) -> Text {
-  draft = new_draft(manager())
-  expect manager().put("{draft}/rates", json.encode(wire.SheetBody.of(sheet))).status() == 200
-  draft
 }
 
 test "a review's summary agrees with a model" (old_sample: SampleSheet, new_sample: SampleSheet) {

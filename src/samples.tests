@@ -1,6 +1,8 @@
-// Small sheets whose prefixes often overlap, and a plain model of pricing that works on text.
+// Small sheets whose prefixes often overlap, and a plain model of pricing that works on text. The
+// functions whose names begin with `model_` call none of the server's code.
 import ./sheets { Digits, Rate, Sheet }
-import ./staging { Notice, Offer }
+import ./staging { Day, Notice, NoticeDays, Offer, Terms }
+import ./wire { EditsBody }
 
 const prefixes: List<Digits> = [1, 4, 41, 44, 441, 447, 4471, 4479, 44790]
 
@@ -16,12 +18,16 @@ pub fn SampleSheet.sheet(self) -> Sheet {
   Map.of(@rows, ((index, cents)) => (prefixes[index], Rate.units(cents * 10_000)))
 }
 
-type Gap = Int where 0 <= it <= 3
+pub fn offer(day: Day, take sheet: Sheet, notice_days: NoticeDays = 7) -> Offer {
+  Offer { sheet: Frozen.of(sheet), notice: Terms { notice_days }.notice(day) }
+}
+
+pub type DaysUpTo<n> = Int where 0 <= it <= n
 type Wait = Int where 1 <= it <= 5
 
 // Each sheet comes some days after the last, and has its own wait, as when a customer's terms
 // change.
-pub data SampleHistory { sheets: [(Gap, Wait, SampleSheet); 7] }
+pub data SampleHistory { sheets: [(DaysUpTo<3>, Wait, SampleSheet); 7] }
 
 // By this day, every sample history's notice periods have ended.
 pub const last_day = 27
@@ -38,6 +44,17 @@ pub fn SampleHistory.history(self) -> List<Offer> {
   }
 
   history
+}
+
+// A sheet, as a customer's own program would hold it.
+pub fn model_rows(sheet: Sheet) -> Map<Text, Rate> {
+  Map.of(sheet.keys(), prefix => ("{prefix}", sheet[prefix]))
+}
+
+// Applies a notice's or a step's edits as that program would.
+pub fn model_apply(edit rows: Map<Text, Rate>, edits: EditsBody) {
+  for prefix in edits.remove { expect rows.swap_remove(prefix) is not none }
+  for row in edits.set { rows[row.prefix] = row.rate }
 }
 
 pub fn model_price(sheet: Sheet, number: Digits) -> Rate? {

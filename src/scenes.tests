@@ -3,8 +3,9 @@
 import json
 import server/scenarios { Reply, TestClient, as_user, day, move_clock }
 import ./main
-import ./sheets { Rate }
+import ./sheets { Rate, Sheet }
 import ./switches { Schedule }
+import ./wire { SheetBody }
 
 const manager_token = "the-token-of-the-manager"
 
@@ -15,6 +16,9 @@ pub const uk_rates =
 pub fn with_server(scene: fn()) {
   scenarios.run(main.main, settings: ["MANAGER_TOKENS=mia:{manager_token}"], scene)
 }
+
+// This only reaches the end of March.
+pub fn date_of(days_from_start: Int) -> Text { "2027-03-{(1 + days_from_start).zero_pad(2)}" }
 
 pub fn manager() -> TestClient {
   as_user("mia").with_header("authorization", "Bearer {manager_token}")
@@ -57,6 +61,12 @@ pub fn edited_draft(analyst: TestClient, edits: Str) -> Text {
   draft
 }
 
+pub fn draft_of(sheet: Sheet) -> Text {
+  draft = new_draft(manager())
+  expect manager().put("{draft}/rates", json.encode(SheetBody.of(sheet))).status() == 200
+  draft
+}
+
 pub fn publish(draft: Str, increases_on: Str? = none) -> Reply {
   var approval = json.object().put("revision", manager().get(draft).int_at("revision"))
   if increases_on is some(date) { approval = approval.put("increases_on", date) }
@@ -81,9 +91,18 @@ pub fn with_a_mixed_draft(scene: fn(TestClient, TestClient, Str)) {
   })
 }
 
+// Gets what's under the customer's own path, such as "deck" or "notices/2".
+pub fn own(customer: TestClient, rest: Str) -> Reply {
+  customer.get("/customers/{customer.name}/{rest}")
+}
+
+pub fn earliest_increase(customer: TestClient) -> Text {
+  customer.get("/customers/{customer.name}").text_at("earliest_increase_on")
+}
+
 // Returns the customer's rate as JSON, which is null if there's none.
 pub fn rate(customer: TestClient, number: Str, date: Str) -> Text {
-  customer.get("/customers/{customer.name}/rate?number={number}&date={date}").json_at("rate")
+  own(customer, "rate?number={number}&date={date}").json_at("rate")
 }
 
 fn shown(rate: Rate?) -> Text {

@@ -1,7 +1,5 @@
 import error
-import ./samples { last_day, SampleHistory }
-import ./sheets { Digits, Rate }
-import ./staging { Terms }
+import ./samples { DaysUpTo, last_day, offer, SampleHistory }
 
 // Compares each day's deck with the day before's, as a review would.
 fn model_steps(history: [Offer], since: Day, until: Day) -> List<Step> {
@@ -21,12 +19,10 @@ fn model_steps(history: [Offer], since: Day, until: Day) -> List<Step> {
 
 const roomy = Limits { rows: 1_000, single_step_rows: 1_000, exceptions: 1_000 }
 
-type FewDays = Int where 0 <= it <= 15
-
 test "the steps are what a review would make of each day's deck and the one before" (
   sample: SampleHistory,
-  since: FewDays,
-  more_days: FewDays,
+  since: DaysUpTo<15>,
+  more_days: DaysUpTo<15>,
 ) {
   (history, until) = (sample.history(), since + more_days)
   expect steps_of(history, since, until, roomy) == model_steps(history, since, until)
@@ -35,8 +31,8 @@ test "the steps are what a review would make of each day's deck and the one befo
 
 test "several steps are refused just when they edit too many rows, and one step has its own limit" (
   sample: SampleHistory,
-  since: FewDays,
-  more_days: FewDays,
+  since: DaysUpTo<15>,
+  more_days: DaysUpTo<15>,
 ) {
   (history, until) = (sample.history(), since + more_days)
   steps = model_steps(history, since, until)
@@ -71,8 +67,8 @@ test "steps are refused just when they list too many exceptions" (sample: Sample
 
 test "the edits alone are those of the steps, and are only refused for their rows" (
   sample: SampleHistory,
-  since: FewDays,
-  more_days: FewDays,
+  since: DaysUpTo<15>,
+  more_days: DaysUpTo<15>,
 ) {
   (history, until) = (sample.history(), since + more_days)
   steps = model_steps(history, since, until)
@@ -85,19 +81,21 @@ test "the edits alone are those of the steps, and are only refused for their row
   }
 }
 
-fn offer(day: Day, take rows: List<(Digits, Rate)>) -> Offer {
-  Offer { sheet: Frozen.of(Map.of_pairs(rows)), notice: Terms { notice_days: 7 }.notice(day) }
-}
-
 test "a prefix that no sheet edits joins the deck when it stops being redundant" {
-  history = [offer(0, [(44, 2), (447, 2)]), offer(5, [(44, 1), (447, 2)])]
+  history = [
+    offer(0, Map.of_pairs([(44, 2), (447, 2)])),
+    offer(5, Map.of_pairs([(44, 1), (447, 2)])),
+  ]
   [step] = steps_of(history, 1, 99, roomy) else panic("there should be one step")
   expect step.edits.set.map(row => row.prefix) == ["44", "447"]
   expect step.changes.size == 1 and step.changes[0].except == ["447"]
 }
 
 test "a change's exceptions pass over a prefix that neither deck lists" {
-  history = [offer(0, [(44, 2), (447, 2), (4479, 5)]), offer(5, [(44, 1), (447, 1), (4479, 5)])]
+  history = [
+    offer(0, Map.of_pairs([(44, 2), (447, 2), (4479, 5)])),
+    offer(5, Map.of_pairs([(44, 1), (447, 1), (4479, 5)])),
+  ]
   [step] = steps_of(history, 1, 99, roomy) else panic("there should be one step")
   expect step.changes.size == 1 and step.changes[0].except == ["4479"]
 }

@@ -1,11 +1,9 @@
-import server/scenarios { anonymous, day, move_clock, Reply, TestClient }
-import ./scenes { manager, new_analyst, new_customer, outline, publish_edits, set, with_server }
+import server/scenarios { anonymous, day, move_clock }
+import ./scenes {
+  manager, new_analyst, new_customer, outline, own, publish_edits, set, with_server,
+}
 
 with scenarios
-
-fn own(customer: TestClient, rest: Str) -> Reply {
-  customer.get("/customers/{customer.name}/{rest}")
-}
 
 // This ends on March 9.
 fn soften_an_increase() {
