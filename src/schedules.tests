@@ -99,3 +99,31 @@ test "a change's exceptions pass over a prefix that neither deck lists" {
   [step] = steps_of(history, 1, 99, roomy) else panic("there should be one step")
   expect step.changes.size == 1 and step.changes[0].except == ["4479"]
 }
+
+test "each limit's refusal says what to do instead" {
+  history = [
+    offer(1, Map.of_pairs([(44, 2), (447, 5), (448, 5)])),
+    offer(5, Map.of_pairs([(44, 1), (447, 5), (448, 5)])),
+  ]
+
+  (limits, until, message) = each(
+    (Limits { ..roomy, rows: 3 }, 5, "these steps edit more than 3 rows, so ask for fewer days"),
+    (
+      Limits { ..roomy, single_step_rows: 2 },
+      1,
+      "the step at 1970-01-02T00:00:00.000Z edits more than 2 rows, so load that day's deck",
+    ),
+    (
+      Limits { ..roomy, exceptions: 3 },
+      5,
+      "these steps list more than 3 prefixes in `except`, so ask for fewer days, or for CSV",
+    ),
+  )
+
+  _ = steps_of(history, 1, until, limits) catch refusal {
+    expect refusal.client_code() == "schedule_too_large" and refusal.public_message() == message
+    return
+  }
+
+  panic("the schedule wasn't refused")
+}
