@@ -2,10 +2,9 @@
 //
 // Building every day's deck would read all the sheets once for each day. This reads them once in
 // all, by following one prefix at a time through the days.
-import error
 import ./decks { row_on }
 import ./edits { Edits }
-import ./schedules { Limits }
+import ./schedule_limits { Limits }
 import ./sheets { Digits, price, Rate }
 import ./staging { billed, billed_with, Day, Offer }
 import ./tree { nearest_shorter, Tree }
@@ -201,20 +200,7 @@ pub fn edits_by_day(history: [Offer], tree: Tree, days: [Day], limits: Limits) -
         }
       }
 
-      if by_day.size > 1 and rows > limits.rows {
-        fail error.conflict(
-          "these steps edit more than {limits.rows} rows, so ask for fewer days",
-          code: "schedule_too_large",
-        )
-      }
-
-      if by_day.size == 1 and rows > limits.single_step_rows {
-        due = Moment.epoch() + 24h * by_day.keys()[0]
-        fail error.conflict(
-          "the step at {due} edits more than {limits.single_step_rows} rows, so load that day's deck",
-          code: "schedule_too_large",
-        )
-      }
+      limits.check_edits(by_day, rows)
     }
   }
 

@@ -1,22 +1,17 @@
 // A customer's schedule: each day on which their deck changes, compared with the day before.
-import error
 import json { Json }
 import time { Date }
+import ./deck_edits { is_edited }
 import ./decks { is_deck, row_on }
 import ./edits { Edits }
 import ./ranges
+import ./schedule_limits { Limits }
 import ./sheets { Digits, Rate, Sheet }
-import ./deck_edits { is_edited }
 import ./staging { Day, Offer }
 import ./tree { next_below_is_in_range, Tree }
 import ./wire { ChangeView, EditsBody }
 
 pub data Step is Json { date: Date, edits: EditsBody, changes: List<ChangeView> }
-
-// `rows` is how many rows several steps may edit in all, and `single_step_rows` how many a lone one
-// may. An edit can change a range that has a whole deck as its `except`, so `exceptions` is how
-// many of those the steps may list.
-pub data Limits { rows: Int, single_step_rows: Int, exceptions: Int }
 
 // Each of the days has just the rows in which its deck differs from the day before's, and no other
 // day has any.
@@ -189,13 +184,7 @@ pub fn steps_of(history: [Offer], since: Day, until: Day, limits: Limits) -> Lis
     prove differences.has(edited) and before.get(edited) != after.get(edited)
     step = Step.of(day, before, after, differences, tree)
     exceptions += step.changes.sum(change => change.except.size)
-    if exceptions > limits.exceptions {
-      fail error.conflict(
-        "these steps list more than {limits.exceptions} prefixes in `except`, so ask for fewer days, or for CSV",
-        code: "schedule_too_large",
-      )
-    }
-
+    limits.check_exceptions(exceptions)
     prove step.is_true_of(history)
     steps.push(step)
     before = after

@@ -11,18 +11,13 @@ import ./billing
 import ./decks
 import ./edits { Edits }
 import ./parameters { Only }
+import ./schedule_limits
 import ./schedules { Step }
 import ./sheets { Digits, price, Sheet }
 import ./staging { Day, Offer }
 import ./state { State }
 import ./turns
 import ./wire { SheetBody }
-
-const limits = schedules.Limits {
-  rows: 250_000,
-  single_step_rows: 1_000_000,
-  exceptions: 8_500_000,
-}
 
 const last_date = Date { year: 9999, month: 12, day: 31 }
 
@@ -117,7 +112,10 @@ pub fn Period.of(since: Date?, until: Date?, today: Date) -> Period {
 pub data Schedule is Json { version: Int, steps: List<Step> }
 
 pub fn Schedule.of(version: Int, history: [Offer], period: Period) -> Schedule {
-  Schedule { version, steps: schedules.steps_of(history, period.since, period.until, limits) }
+  Schedule {
+    version,
+    steps: schedules.steps_of(history, period.since, period.until, schedule_limits.for_routes),
+  }
 }
 
 fn edits_as_csv(by_day: Map<Day, Edits>) -> Response {
@@ -186,5 +184,10 @@ pub fn schedule_edits(state: State, customer: Str, period: Period) -> Map<Day, E
   }
 
   if not state.customers.has(customer) { fail error.not_found() }
-  schedules.edits_of(state.history(customer), period.since, period.until, limits)
+  schedules.edits_of(
+    state.history(customer),
+    period.since,
+    period.until,
+    schedule_limits.for_routes,
+  )
 }
