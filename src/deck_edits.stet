@@ -14,13 +14,89 @@ pub spec fn is_edited(history: [Offer], prefix: Digits, day: Day) -> Bool {
   Day.of(day - 1) is some(eve) and row_on(history, prefix, eve) != row_on(history, prefix, day)
 }
 
-pub spec fn is_turning_day(history: [Offer], day: Day) -> Bool {
+// This is what it means for edits to be right, in JSON and in CSV. Each of the days has just the
+// rows in which its deck differs from the day before's, and no other day has any.
+pub spec fn are_the_edits(
+  by_day: Map<Day, Edits>,
+  history: [Offer],
+  since: Day,
+  until: Day,
+) -> Bool {
+  (every day, _ in by_day { since <= day <= until })
+    and has_no_false_edit(by_day, history)
+    and every day: Day, prefix: Digits {
+      if since <= day <= until { not misses_edit(by_day, history, prefix, day) }
+    }
+}
+
+spec fn has_no_false_edit(by_day: Map<Day, Edits>, history: [Offer]) -> Bool {
+  every day, edits in by_day {
+    not edits.is_empty() and every prefix, row in edits {
+      is_edited(history, prefix, day) and row == row_on(history, prefix, day)
+    }
+  }
+}
+
+spec fn misses_edit(by_day: Map<Day, Edits>, history: [Offer], prefix: Digits, day: Day) -> Bool {
+  is_edited(history, prefix, day) and not has_edit(by_day, day, prefix)
+}
+
+spec fn has_edit(by_day: Map<Day, Edits>, day: Day, prefix: Digits) -> Bool {
+  by_day.get(day) is some(edits) and edits.has(prefix)
+}
+
+// The edits, with the part of the history that they were found from and its tree. The tree is slow
+// to build, so it's kept for a caller who wants the decks too.
+pub data Found { by_day: Map<Day, Edits>, offers: [Offer], tree: Tree }
+
+pub fn find(history: [Offer], since: Day, until: Day, limits: Limits) -> Found {
+  claim if succeeds { are_the_edits(result.by_day, history, since, until) }
+  claim if succeeds { decks.spans(result.tree, result.offers) }
+
+  // Those offers give the right decks on each edited day, and on the day before.
+  claim if succeeds {
+    every day: Day, prefix: Digits {
+      if any edited, _ in result.by_day { edited - 1 <= day <= edited } {
+        row_on(result.offers, prefix, day) == row_on(history, prefix, day)
+      }
+    }
+  }
+
+  days = turning_days(history, since, until)
+  prove every day: Day, prefix: Digits {
+    if since <= day <= until and not days.has(day) { not is_edited(history, prefix, day) }
+  } by {
+    other_days_have_no_edits(history, prefix, day)
+  }
+
+  if days.is_empty() {
+    return Found { by_day: Map(), offers: [], tree: decks.tree_of([]) }
+  }
+
+  eve: Day = days[0] - 1
+  offers = staging.in_play(history, since: eve, until: until)
+  prove every day: Day, prefix: Digits {
+    if eve <= day <= until { row_on(offers, prefix, day) == row_on(history, prefix, day) }
+  }
+
+  prove every day in days { eve < day and since <= day <= until }
+  prove every day in days {
+    every prefix: Digits {
+      is_edited(offers, prefix, day) == is_edited(history, prefix, day)
+    }
+  }
+
+  tree = decks.tree_of(offers)
+  Found { by_day: edits_by_day(offers, tree, days, limits), offers, tree }
+}
+
+spec fn is_turning_day(history: [Offer], day: Day) -> Bool {
   any offer in history {
     day == offer.notice.issued_on or day == offer.notice.increases_on
   }
 }
 
-pub proof fn other_days_have_no_edits(history: [Offer], prefix: Digits, day: Day) {
+proof fn other_days_have_no_edits(history: [Offer], prefix: Digits, day: Day) {
   require not is_turning_day(history, day)
   claim not is_edited(history, prefix, day)
 
@@ -49,7 +125,7 @@ proof fn other_days_bill_alike(
 }
 
 // The days on which a sheet is issued or its notice period ends. A deck changes on no other.
-pub fn turning_days(history: [Offer], since: Day, until: Day) -> List<Day> {
+fn turning_days(history: [Offer], since: Day, until: Day) -> List<Day> {
   claim every day: Day {
     result.has(day) == (since <= day <= until and is_turning_day(history, day))
   }
@@ -124,41 +200,19 @@ fn paid_around(history: [Offer], number: Digits, rates: [Rate?], days: [Day]) ->
   paid
 }
 
-spec fn has_edit(by_day: Map<Day, Edits>, day: Day, prefix: Digits) -> Bool {
-  by_day.get(day) is some(edits) and edits.has(prefix)
-}
-
 spec fn includes(larger: Map<Day, Edits>, smaller: Map<Day, Edits>) -> Bool {
   every day: Day, prefix: Digits {
     has_edit(larger, day, prefix) or not has_edit(smaller, day, prefix)
   }
 }
 
-spec fn has_edits_of(
-  by_day: Map<Day, Edits>,
-  history: [Offer],
-  prefix: Digits,
-  days: [Day],
-) -> Bool {
-  every day in days {
-    has_edit(by_day, day, prefix) or not is_edited(history, prefix, day)
-  }
-}
-
-spec fn are_true(by_day: Map<Day, Edits>, history: [Offer]) -> Bool {
-  every day, edits in by_day {
-    not edits.is_empty() and every prefix, row in edits {
-      is_edited(history, prefix, day) and row == row_on(history, prefix, day)
-    }
-  }
-}
-
 // Returns the edits for each of the days that has any. It gives up as soon as there are too many.
-pub fn edits_by_day(history: [Offer], tree: Tree, days: [Day], limits: Limits) -> Map<Day, Edits> {
+fn edits_by_day(history: [Offer], tree: Tree, days: [Day], limits: Limits) -> Map<Day, Edits> {
   proved require decks.spans(tree, history)
   claim if succeeds {
-    are_true(result, history)
-      and every prefix: Digits { has_edits_of(result, history, prefix, days) }
+    has_no_false_edit(result, history) and every prefix: Digits {
+      every day in days { not misses_edit(result, history, prefix, day) }
+    }
   }
 
   claim if succeeds {
@@ -168,7 +222,8 @@ pub fn edits_by_day(history: [Offer], tree: Tree, days: [Day], limits: Limits) -
   var by_day = Map<Day, Edits>(), rows = 0
   for parent, children in tree.children {
     invariant every done in tree.prefixes {
-      _rest.has(nearest_shorter(tree.prefixes, done)) or has_edits_of(by_day, history, done, days)
+      _rest.has(nearest_shorter(tree.prefixes, done))
+        or every day in days { not misses_edit(by_day, history, done, day) }
     }
 
     inherited = decks.inherited_from(history, parent)
@@ -179,14 +234,16 @@ pub fn edits_by_day(history: [Offer], tree: Tree, days: [Day], limits: Limits) -
 
     spec before_parent = by_day
     for place, prefix in children {
-      invariant are_true(by_day, history) and includes(by_day, before_parent)
-      invariant every done in children[..place] { has_edits_of(by_day, history, done, days) }
+      invariant has_no_false_edit(by_day, history) and includes(by_day, before_parent)
+      invariant every done in children[..place] {
+        every day in days { not misses_edit(by_day, history, done, day) }
+      }
 
       rates = decks.prices_of(history, tree, prefix, inherited)
       spec before_prefix = by_day
       for at, paid in paid_around(history, prefix, rates, days) {
-        invariant are_true(by_day, history) and includes(by_day, before_prefix)
-        invariant has_edits_of(by_day, history, prefix, days[..at])
+        invariant has_no_false_edit(by_day, history) and includes(by_day, before_prefix)
+        invariant every day in days[..at] { not misses_edit(by_day, history, prefix, day) }
 
         // On both days, a prefix without a row would cost what its parent does.
         proof decks.falls_back_to_parent(history, tree, prefix, days[at])

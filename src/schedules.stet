@@ -1,7 +1,7 @@
 // A customer's schedule: each day on which their deck changes, compared with the day before.
 import json { Json }
 import time { Date }
-import ./deck_edits { is_edited }
+import ./deck_edits { are_the_edits, is_edited }
 import ./decks { is_deck, row_on }
 import ./edits { Edits }
 import ./ranges
@@ -12,26 +12,6 @@ import ./tree { next_below_is_in_range, Tree }
 import ./wire { ChangeView, EditsBody }
 
 pub data Step is Json { date: Date, edits: EditsBody, changes: List<ChangeView> }
-
-// Each of the days has just the rows in which its deck differs from the day before's, and no other
-// day has any.
-pub spec fn are_the_edits(
-  by_day: Map<Day, Edits>,
-  history: [Offer],
-  since: Day,
-  until: Day,
-) -> Bool {
-  (every day, edits in by_day {
-    since <= day <= until and every prefix, row in edits {
-      is_edited(history, prefix, day) and row == row_on(history, prefix, day)
-    }
-  })
-    and every day: Day, prefix: Digits {
-      if since <= day <= until and is_edited(history, prefix, day) {
-        by_day.get(day) is some(edits) and edits.has(prefix)
-      }
-    }
-}
 
 // This is what `review.review_of` claims of a draft and its base.
 spec fn Step.compares(self, before: Sheet, after: Sheet) -> Bool {
@@ -106,53 +86,24 @@ fn Step.of(day: Day, before: Sheet, after: Sheet, differences: Edits, tree: Tree
 pub fn edits_of(history: [Offer], since: Day, until: Day, limits: Limits) -> Map<Day, Edits> {
   claim if succeeds { are_the_edits(result, history, since, until) }
 
-  days = deck_edits.turning_days(history, since, until)
-  prove every day: Day, prefix: Digits {
-    if since <= day <= until and not days.has(day) { not is_edited(history, prefix, day) }
-  } by {
-    deck_edits.other_days_have_no_edits(history, prefix, day)
-  }
-
-  eve: Day = (days.first() else return Map()) - 1
-  offers = staging.in_play(history, since: eve, until: until)
-  prove every day: Day, prefix: Digits {
-    if eve <= day <= until { row_on(offers, prefix, day) == row_on(history, prefix, day) }
-  }
-
-  deck_edits.edits_by_day(offers, decks.tree_of(offers), days, limits)
+  deck_edits.find(history, since, until, limits).by_day
 }
 
+// Applies each day's edits in turn, and compares the decks on either side of them.
 pub fn steps_of(history: [Offer], since: Day, until: Day, limits: Limits) -> List<Step> {
   claim if succeeds { are_the_steps(result, history, since, until) }
 
-  days = deck_edits.turning_days(history, since, until)
-  prove every day: Day, prefix: Digits {
-    if since <= day <= until and not days.has(day) { not is_edited(history, prefix, day) }
-  } by {
-    deck_edits.other_days_have_no_edits(history, prefix, day)
+  deck_edits.Found { by_day, offers, tree } = deck_edits.find(history, since, until, limits)
+  days = by_day.keys().sorted()
+  prove every day: Day { days.has(day) == by_day.has(day) }
+  prove every j in 0..days.size {
+    every i in 0..j { days[i] < days[j] }
   }
 
   eve: Day = (days.first() else return []) - 1
-  offers = staging.in_play(history, since: eve, until: until)
-  tree = decks.tree_of(offers)
-  by_day = deck_edits.edits_by_day(offers, tree, days, limits)
-  first = decks.deck_from(offers, tree, eve)
-
-  prove every day: Day, prefix: Digits {
-    if eve <= day <= until { row_on(offers, prefix, day) == row_on(history, prefix, day) }
-  }
-
-  prove every day in days { eve < day and since <= day <= until }
-  prove every day in days {
-    every prefix: Digits {
-      is_edited(offers, prefix, day) == is_edited(history, prefix, day)
-    }
-  }
-
   proof decks.rows_are_in_tree(offers, tree)
-  prove every day in days { are_days_edits(by_day.get(day), history, tree, day) }
 
-  var steps = List<Step>(), before = first, exceptions = 0
+  var steps = List<Step>(), before = decks.deck_from(offers, tree, eve), exceptions = 0
   for at, day in days {
     invariant tree.holds(before)
       and is_deck(before, history, if at == 0 { eve } else { days[at - 1] })
@@ -165,19 +116,24 @@ pub fn steps_of(history: [Offer], since: Day, until: Day, limits: Limits) -> Lis
     }
 
     invariant every done in days[..at] {
-      not by_day.has(done) or any step in steps { step.date.day_number() == done }
+      any step in steps { step.date.day_number() == done }
     }
 
+    // Nothing was edited since the last step, so `before` is yesterday's deck.
     spec last: Day = if at == 0 { eve } else { days[at - 1] }
     prove every other: Day {
       if last < other < day { not days.has(other) }
+    }
+
+    prove every other: Day, prefix: Digits {
+      if last < other < day { not is_edited(history, prefix, other) }
     }
 
     prove every prefix: Digits { before.get(prefix) == row_on(history, prefix, day - 1) } by {
       a_row_lasts(history, prefix, last, day - 1)
     }
 
-    differences = by_day.get(day) else continue
+    differences = by_day[day]
     after = edits.applied(before, differences)
     prove is_deck(after, history, day)
     spec edited = differences.entry_list()[0].key
@@ -191,17 +147,6 @@ pub fn steps_of(history: [Offer], since: Day, until: Day, limits: Limits) -> Lis
   }
 
   steps
-}
-
-spec fn are_days_edits(found: Edits?, history: [Offer], tree: Tree, day: Day) -> Bool {
-  (every prefix: Digits {
-    is_edited(history, prefix, day) == (found is some(edits) and edits.has(prefix))
-  })
-    and if found is some(edits) {
-      not edits.is_empty() and every prefix, row in edits {
-        tree.prefixes.has(prefix) and row == row_on(history, prefix, day)
-      }
-    }
 }
 
 proof fn a_row_lasts(history: [Offer], prefix: Digits, from: Day, to: Day) {

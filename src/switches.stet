@@ -8,6 +8,7 @@ import server/http { Request, Response }
 import server/verbs { Verbs }
 import ./access { Reader }
 import ./billing
+import ./deck_edits
 import ./decks
 import ./edits { Edits }
 import ./parameters { Only }
@@ -175,7 +176,7 @@ pub fn schedule(state: State, customer: Str, period: Period) -> Schedule {
 // CSV has only the edits, so it isn't held to the limit on exceptions.
 pub fn schedule_edits(state: State, customer: Str, period: Period) -> Map<Day, Edits> {
   claim if succeeds {
-    schedules.are_the_edits(
+    deck_edits.are_the_edits(
       result,
       billing.offers(state, customer, state.latest_version()),
       period.since,
