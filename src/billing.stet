@@ -386,8 +386,14 @@ proof fn none_before_joining(state: State, name: Text, version: Int) {
   if version > 0 { none_before_joining(state, name, version - 1) }
 }
 
+// Whether going from one sheet's rate to the next can raise what's paid. A number that gets a rate
+// again can, since the customer may still be on the rate from before it was withdrawn.
+spec fn can_raise(old_rate: Rate?, new_rate: Rate?) -> Bool {
+  costs_more(new_rate, than: old_rate) or (old_rate is none and new_rate is not none)
+}
+
 // Whether this notice's period ends `today`, and it told of what's `paid`: a rate that's at least
-// as high, or the withdrawal.
+// as high, or the withdrawal. A customer's first notice announces no rise.
 spec fn announces(
   state: State,
   name: Str,
@@ -398,7 +404,8 @@ spec fn announces(
 ) -> Bool {
   new_rate = listed(state, version, number)
   state.notices.row((name, version))?.increases_on == today
-    and staging.can_raise(listed(state, version_before(state, name, version), number), new_rate)
+    and state.notices.row((name, version - 1)) is not none
+    and can_raise(listed(state, version - 1, number), new_rate)
     and (paid is none) == (new_rate is none)
     and not costs_more(paid, than: new_rate)
 }

@@ -222,104 +222,7 @@ proof fn calling_off_only_lowers(
   }
 }
 
-pub proof fn publishing_raises_nothing_early(
-  history: [Offer],
-  terms: Terms,
-  sheet: Frozen<Sheet>,
-  today: Day,
-  number: Digits,
-  day: Day,
-) {
-  require day <= today + terms.notice_days
-  claim not costs_more(
-    billed(history + [Offer { sheet, notice: terms.notice(today) }], number, day),
-    than: billed(history, number, day),
-  )
-
-  a_sheet_takes_effect(history, Offer { sheet, notice: terms.notice(today) }, number, day)
-}
-
-// However many sheets follow the first `known`, and whatever is in them, they raise no price
-// until one of their notice periods has ended.
-pub proof fn no_rise_before_notice_ends(history: [Offer], known: Size, number: Digits, day: Day) {
-  require known <= history.size
-  require every i in known..history.size { day < history[i].notice.increases_on }
-  claim not costs_more(billed(history, number, day), than: billed(history[..known], number, day))
-
-  if known < history.size {
-    no_rise_before_notice_ends(history[..history.size - 1], known, number, day)
-    a_sheet_takes_effect(history[..history.size - 1], history[history.size - 1], number, day)
-  }
-}
-
-// Whether going from one sheet's rate to the next can raise what's paid. A number that gets a rate
-// again can, since the customer may still be on the rate from before it was withdrawn.
-pub spec fn can_raise(old_rate: Rate?, new_rate: Rate?) -> Bool {
-  costs_more(new_rate, than: old_rate) or (old_rate is none and new_rate is not none)
-}
-
-// As the customer sees it: if a number costs more than it did yesterday, then one of their
-// notices raised that number's price or gave it one again, and its notice period ends today.
-pub proof fn every_rise_was_announced(
-  history: [Offer],
-  number: Digits,
-  yesterday: Day,
-  today: Day,
-) {
-  require today == yesterday + 1, end_in_order(history)
-
-  spec paid = billed(history, number, today)
-  claim if costs_more(paid, than: billed(history, number, yesterday)) {
-    any i in 1..history.size { announces(history, i, number, today) }
-  }
-
-  find_announcement(history, number, yesterday, today, paid, withdrawn_by: today)
-}
-
-spec fn end_in_order(history: [Offer]) -> Bool {
-  every i in 1..history.size {
-    history[i - 1].notice.increases_on <= history[i].notice.increases_on
-  }
-}
-
-spec fn announces(history: [Offer], i: Int, number: Digits, today: Day) -> Bool {
-  1 <= i < history.size
-    and history[i].notice.increases_on == today
-    and can_raise(price(history[i - 1].sheet, number), price(history[i].sheet, number))
-}
-
-proof fn find_announcement(
-  history: [Offer],
-  number: Digits,
-  yesterday: Day,
-  today: Day,
-  paid: Rate?,
-  withdrawn_by: Int,
-) {
-  require today == yesterday + 1, end_in_order(history), withdrawn_by <= today
-
-  spec was = billed_with(history, number, yesterday, min(withdrawn_by, yesterday))
-  spec now = billed_with(history, number, today, withdrawn_by)
-  claim if costs_more(paid, than: was)
-      and not costs_more(paid, than: now)
-      and (paid is none) == (now is none and withdrawn_by == today) {
-    any i in 1..history.size { announces(history, i, number, today) }
-  }
-
-  if history.last() is some(newest) {
-    earlier = history[..history.size - 1]
-    find_announcement(earlier, number, yesterday, today, paid, withdrawn_by)
-    find_announcement(
-      earlier,
-      number,
-      yesterday,
-      today,
-      paid,
-      min(withdrawn_by, newest.notice.issued_on - 1),
-    )
-  }
-}
-
+// What one more sheet does to a price. The promises in billing.stet are built on this.
 pub proof fn a_sheet_takes_effect(history: [Offer], offer: Offer, number: Digits, day: Day) {
   // The past doesn't change.
   claim if day < offer.notice.issued_on {
@@ -344,7 +247,8 @@ pub proof fn a_sheet_takes_effect(history: [Offer], offer: Offer, number: Digits
   calling_off_only_lowers(history, number, day, min(day, offer.notice.issued_on - 1), day)
 }
 
-// So publishing a pruned sheet changes nobody's price on any day, whatever is pending.
+// This is a promise in its own right, and no other proof uses it. Publishing a pruned sheet changes
+// nobody's price on any day, whatever is pending.
 pub proof fn the_same_price_changes_nothing(
   history: [Offer],
   offer: Offer,
