@@ -3,6 +3,8 @@
 // The prefixes of the two sheets together divide the numbers into ranges. A prefix's range is the
 // numbers that start with it and with no longer prefix of either sheet. Each sheet charges one
 // price for a whole range, so it's enough to compare them at the prefixes.
+//
+// `wire.are_the_changes` says what a reader of the comparison is promised.
 import json { Json }
 import ./sheets { costs_more, Digits, price, Rate, rate_for, Sheet }
 
@@ -69,7 +71,7 @@ pub spec fn nearest_listed(before: Sheet, after: Sheet, number: Digits) -> Digit
 }
 
 // The prefix of the range that a number is in.
-pub fn range_of(before: Sheet, after: Sheet, number: Digits) -> Digits? {
+fn range_of(before: Sheet, after: Sheet, number: Digits) -> Digits? {
   claim terminates
   claim result == nearest_listed(before, after, number)
 
@@ -128,28 +130,6 @@ pub fn compare_at(before: Sheet, after: Sheet, prefixes: Set<Digits>) -> Map<Dig
   }
 
   changes
-}
-
-pub proof fn every_change_is_reported(before: Sheet, after: Sheet, number: Digits) {
-  claim if range_of(before, after, number) is some(prefix)
-      and compare(before, after).get(prefix) is some(change) {
-    change.old_rate == price(before, number) and change.new_rate == price(after, number)
-  } else {
-    price(before, number) == price(after, number)
-  }
-}
-
-// If a number gets dearer, then either a row that both sheets list for it shows that very
-// increase, or it's flagged as hidden.
-pub proof fn every_increase_is_plain_or_flagged(before: Sheet, after: Sheet, number: Digits) {
-  claim if price(before, number) is some(old_rate)
-      and price(after, number) is some(new_rate)
-      and new_rate > old_rate {
-    range_of(before, after, number) is some(prefix)
-      and compare(before, after).get(prefix) is some(change)
-      and change.is_hidden_increase()
-        == not (before.get(prefix) == old_rate and after.get(prefix) == new_rate)
-  }
 }
 
 pub spec fn is_exception(before: Sheet, after: Sheet, prefix: Digits, longer: Digits) -> Bool {
