@@ -1,4 +1,9 @@
 // What the stored rows charge each customer, and what no run of changes can do to that.
+//
+// Each `proof fn` in this file is a promise that README.md makes, and each `spec fn` is a term that
+// they're stated in. The lemmas that only serve to prove them are in billing_lemmas.stet.
+part billing_lemmas
+
 import ./sheets { costs_more, Digits, price, Rate, Sheet }
 import ./staging { billed, billed_with, Day, Notice, Offer }
 import ./state { State }
@@ -12,17 +17,27 @@ pub spec fn offers(state: State, name: Str, version: Int) -> [Offer] {
   earlier + [Offer { sheet: publication.sheet, notice }]
 }
 
-pub proof fn no_offers_between(state: State, name: Str, from: Int, to: Int) {
-  require 0 <= from <= to
-  require every version in from + 1..=to { state.notices.row((name, version)) is none }
-  claim identical(offers(state, name, to), offers(state, name, from))
-
-  if from < to { no_offers_between(state, name, from, to - 1) }
-}
-
 // What a customer pays for a number on a day. The lookup is proved to give this.
 pub spec fn charge(state: State, name: Str, number: Digits, day: Day) -> Rate? {
   billed(offers(state, name, state.publications.size()), number, day)
+}
+
+// Version 0 is the empty sheet.
+pub spec fn sheet_at(state: State, version: Int) -> Sheet {
+  if version != 0 and state.publications.row(version) is some(publication) {
+    publication.sheet.value
+  } else {
+    Sheet()
+  }
+}
+
+pub spec fn listed(state: State, version: Int, number: Digits) -> Rate? {
+  price(sheet_at(state, version), number)
+}
+
+// A customer's first notice starts from the empty sheet, whenever they joined.
+pub spec fn version_before(state: State, name: Str, version: Int) -> Int {
+  if state.notices.row((name, version - 1)) is none { 0 } else { version - 1 }
 }
 
 // The first day on which a sheet that's published on `since` or later may raise a customer's
@@ -99,102 +114,72 @@ pub proof fn no_change_alters_the_past(
   compare_up_to(before, after, today, name, number, day, after.publications.size())
 }
 
-proof fn compare_up_to(
-  before: State,
-  after: State,
-  today: Day,
-  name: Text,
-  number: Digits,
-  day: Day,
-  version: Int,
-) {
-  require before.is_valid(), follows(before, after, today)
-
-  spec was = billed(offers(before, name, min(version, before.publications.size())), number, day)
-  spec now = billed(offers(after, name, version), number, day)
-  claim if day < today { now == was }
-  claim if promised(before, name, today) is some(earliest) and day < earliest {
-    not costs_more(now, than: was)
-  }
-
-  if version > 0 {
-    compare_up_to(before, after, today, name, number, day, version - 1)
-    one_more_notice(after, name, version, number, day)
-    same_up_to(before, after, today, name, number, day, version, day)
-  }
+// Whether going from one sheet's rate to the next can raise what's paid. A number that gets a rate
+// again can, since the customer may still be on the rate from before it was withdrawn.
+spec fn can_raise(old_rate: Rate?, new_rate: Rate?) -> Bool {
+  costs_more(new_rate, than: old_rate) or (old_rate is none and new_rate is not none)
 }
 
-// The notices of the sheets that had been published still charge the same, unless the customer is
-// new.
-proof fn same_up_to(
-  before: State,
-  after: State,
+// Whether this notice's period ends `today`, and it told of what's `paid`: a rate that's at least
+// as high, or the withdrawal. A customer's first notice announces no rise.
+spec fn announces(
+  state: State,
+  name: Str,
+  version: Int,
+  number: Digits,
   today: Day,
+  paid: Rate?,
+) -> Bool {
+  new_rate = listed(state, version, number)
+  state.notices.row((name, version))?.increases_on == today
+    and state.notices.row((name, version - 1)) is not none
+    and can_raise(listed(state, version - 1, number), new_rate)
+    and (paid is none) == (new_rate is none)
+    and not costs_more(paid, than: new_rate)
+}
+
+// If a number costs more than it did yesterday, one of the customer's notices said that it would.
+pub proof fn every_rise_is_in_a_notice(
+  state: State,
   name: Text,
   number: Digits,
-  day: Day,
-  version: Int,
-  withdrawn_by: Int,
+  yesterday: Day,
+  today: Day,
 ) {
-  require before.is_valid(), follows(before, after, today)
-  claim if version <= before.publications.size()
-      and (day < today or before.customers.row(name) is not none) {
-    billed_with(offers(after, name, version), number, day, withdrawn_by)
-      == billed_with(offers(before, name, version), number, day, withdrawn_by)
-  }
+  require state.is_valid(), today == yesterday + 1
 
-  if version > 0 {
-    same_up_to(before, after, today, name, number, day, version - 1, withdrawn_by)
-    if before.notices.row((name, version)) is some(notice) {
-      same_up_to(
-        before,
-        after,
-        today,
-        name,
-        number,
-        day,
-        version - 1,
-        min(withdrawn_by, notice.issued_on - 1),
-      )
+  spec paid = charge(state, name, number, today)
+  claim if costs_more(paid, than: charge(state, name, number, yesterday)) {
+    any version in 1..=state.publications.size() {
+      announces(state, name, version, number, today, paid)
     }
   }
+
+  find_announcement(state, name, number, yesterday, today, paid, state.publications.size(), today)
 }
 
-// What a notice does to the price that the customer would have paid without it.
-proof fn one_more_notice(state: State, name: Text, version: Int, number: Digits, day: Day) {
-  require version >= 1
-
-  spec notice = state.notices.row((name, version))
-  spec was = billed(offers(state, name, version - 1), number, day)
-  spec now = billed(offers(state, name, version), number, day)
-  claim if notice is some(told) and day >= told.issued_on {
-    day >= told.increases_on or not costs_more(now, than: was)
-  } else {
-    now == was
+// A rate that goes up is one that the customer has known of for a whole notice period. This
+// compares amounts, and not by `costs_more`, since being told of a withdrawal isn't notice of a
+// rate.
+pub proof fn a_higher_rate_had_full_notice(
+  state: State,
+  name: Text,
+  number: Digits,
+  yesterday: Day,
+  today: Day,
+) {
+  require state.is_valid(), today == yesterday + 1
+  claim if charge(state, name, number, yesterday) is some(was)
+      and charge(state, name, number, today) is some(now)
+      and now > was {
+    any version in 1..=state.publications.size() {
+      state.notices.row((name, version))?.increases_on == today
+        and listed(state, version, number) is some(told)
+        and now <= told
+    }
   }
 
-  if notice is some(told) and state.publications.row(version) is some(publication) {
-    offer = Offer { sheet: publication.sheet, notice: told }
-    staging.a_sheet_takes_effect(offers(state, name, version - 1), offer, number, day)
-  }
-}
-
-// Version 0 is the empty sheet.
-pub spec fn sheet_at(state: State, version: Int) -> Sheet {
-  if version != 0 and state.publications.row(version) is some(publication) {
-    publication.sheet.value
-  } else {
-    Sheet()
-  }
-}
-
-pub spec fn listed(state: State, version: Int, number: Digits) -> Rate? {
-  price(sheet_at(state, version), number)
-}
-
-// A customer's first notice starts from the empty sheet, whenever they joined.
-pub spec fn version_before(state: State, name: Str, version: Int) -> Int {
-  if state.notices.row((name, version - 1)) is none { 0 } else { version - 1 }
+  every_rise_is_in_a_notice(state, name, number, yesterday, today)
 }
 
 // One number's part in a notice.
@@ -267,52 +252,6 @@ pub proof fn notices_are_borne_out(
   }
 }
 
-proof fn none_until_priced(
-  state: State,
-  name: Text,
-  last: Int,
-  number: Digits,
-  day: Day,
-  withdrawn_by: Int,
-) {
-  claim was_ever_priced(state, name, last, number)
-    or billed_with(offers(state, name, last), number, day, withdrawn_by) is none
-
-  if last > 0 {
-    none_until_priced(state, name, last - 1, number, day, withdrawn_by)
-  }
-}
-
-proof fn later_sheets_only_lower(
-  state: State,
-  name: Text,
-  version: Int,
-  last: Int,
-  number: Digits,
-  day: Day,
-) {
-  require state.is_valid(), state.notices.row((name, version)) is not none
-  require version <= last <= state.publications.size()
-
-  spec next = state.notices.row((name, version + 1))
-  spec was = billed(offers(state, name, version), number, day)
-  spec now = billed(offers(state, name, last), number, day)
-  claim state.notices.row((name, last)) is some(newest)
-    and if last > version {
-      next is some(notice)
-        and notice.issued_on <= newest.issued_on
-        and notice.increases_on <= newest.increases_on
-    }
-
-  claim if next is some(notice) and day < notice.increases_on { not costs_more(now, than: was) }
-  claim if next is some(notice) and day < notice.issued_on { now == was }
-
-  if last > version {
-    later_sheets_only_lower(state, name, version, last - 1, number, day)
-    one_more_notice(state, name, last, number, day)
-  }
-}
-
 // Until a sheet's named date, whoever had the sheet before it pays no more than if neither it nor
 // any later sheet had been published. Their notices of all those sheets say so.
 pub proof fn no_rise_before_a_named_date(
@@ -376,118 +315,5 @@ pub proof fn waiting_never_costs_more(
         min(withdrawn_by, notice.issued_on - 1),
       )
     }
-  }
-}
-
-proof fn none_before_joining(state: State, name: Text, version: Int) {
-  require state.is_valid(), version <= state.publications.size()
-  claim if state.notices.row((name, version)) is none { offers(state, name, version).size == 0 }
-
-  if version > 0 { none_before_joining(state, name, version - 1) }
-}
-
-// Whether going from one sheet's rate to the next can raise what's paid. A number that gets a rate
-// again can, since the customer may still be on the rate from before it was withdrawn.
-spec fn can_raise(old_rate: Rate?, new_rate: Rate?) -> Bool {
-  costs_more(new_rate, than: old_rate) or (old_rate is none and new_rate is not none)
-}
-
-// Whether this notice's period ends `today`, and it told of what's `paid`: a rate that's at least
-// as high, or the withdrawal. A customer's first notice announces no rise.
-spec fn announces(
-  state: State,
-  name: Str,
-  version: Int,
-  number: Digits,
-  today: Day,
-  paid: Rate?,
-) -> Bool {
-  new_rate = listed(state, version, number)
-  state.notices.row((name, version))?.increases_on == today
-    and state.notices.row((name, version - 1)) is not none
-    and can_raise(listed(state, version - 1, number), new_rate)
-    and (paid is none) == (new_rate is none)
-    and not costs_more(paid, than: new_rate)
-}
-
-// If a number costs more than it did yesterday, one of the customer's notices said that it would.
-pub proof fn every_rise_is_in_a_notice(
-  state: State,
-  name: Text,
-  number: Digits,
-  yesterday: Day,
-  today: Day,
-) {
-  require state.is_valid(), today == yesterday + 1
-
-  spec paid = charge(state, name, number, today)
-  claim if costs_more(paid, than: charge(state, name, number, yesterday)) {
-    any version in 1..=state.publications.size() {
-      announces(state, name, version, number, today, paid)
-    }
-  }
-
-  find_announcement(state, name, number, yesterday, today, paid, state.publications.size(), today)
-}
-
-// A rate that goes up is one that the customer has known of for a whole notice period. This
-// compares amounts, and not by `costs_more`, since being told of a withdrawal isn't notice of a
-// rate.
-pub proof fn a_higher_rate_had_full_notice(
-  state: State,
-  name: Text,
-  number: Digits,
-  yesterday: Day,
-  today: Day,
-) {
-  require state.is_valid(), today == yesterday + 1
-  claim if charge(state, name, number, yesterday) is some(was)
-      and charge(state, name, number, today) is some(now)
-      and now > was {
-    any version in 1..=state.publications.size() {
-      state.notices.row((name, version))?.increases_on == today
-        and listed(state, version, number) is some(told)
-        and now <= told
-    }
-  }
-
-  every_rise_is_in_a_notice(state, name, number, yesterday, today)
-}
-
-proof fn find_announcement(
-  state: State,
-  name: Text,
-  number: Digits,
-  yesterday: Day,
-  today: Day,
-  paid: Rate?,
-  last: Int,
-  withdrawn_by: Int,
-) {
-  require state.is_valid(), today == yesterday + 1, last <= state.publications.size()
-  require withdrawn_by <= today
-
-  spec history = offers(state, name, last)
-  spec was = billed_with(history, number, yesterday, min(withdrawn_by, yesterday))
-  spec now = billed_with(history, number, today, withdrawn_by)
-  claim if costs_more(paid, than: was)
-      and not costs_more(paid, than: now)
-      and (paid is none) == (now is none and withdrawn_by == today) {
-    any version in 1..=last { announces(state, name, version, number, today, paid) }
-  }
-
-  none_before_joining(state, name, last)
-  if last > 0 and state.notices.row((name, last)) is some(notice) {
-    find_announcement(state, name, number, yesterday, today, paid, last - 1, withdrawn_by)
-    find_announcement(
-      state,
-      name,
-      number,
-      yesterday,
-      today,
-      paid,
-      last - 1,
-      min(withdrawn_by, notice.issued_on - 1),
-    )
   }
 }
