@@ -1,4 +1,6 @@
 // The stored data, and the rules that every change to it has to pass.
+part state_rules
+
 import error
 import server/saved_state { Tx }
 import server/store
@@ -221,7 +223,7 @@ pub State is saved_state.Stored {
     if @keys.find(it => it.hash, hash) is none { fail error.new(401, code: "key_revoked") }
   }
 
-  // The more recent this is, the less a clock can be set back before `date_change` notices.
+  // The more recent this is, the less a clock can be set back before `check_clock` notices.
   fn add_to_change(_before: State, edit after: State, edit tx: Tx) {
     after.latest_day = max(after.latest_day, staging.day_of(tx.now))
   }
@@ -231,230 +233,20 @@ pub State is saved_state.Stored {
     State { publications: _, drafts: _, keys: _, customers: _, notices: _, latest_day: _ } = after
 
     today = staging.day_of(tx.now)
-    is_manager = tx.role >= access.manager_role
-    same_sheets = after.publications.all_changes(before.publications, (_, _, _) => false)
-    same_drafts = after.drafts.all_changes(before.drafts, (_, _, _) => false)
-    same_keys = after.keys.all_changes(before.keys, (_, _, _) => false)
-    same_terms = after.customers.all_changes(before.customers, (_, _, _) => false)
-    same_notices = after.notices.all_changes(before.notices, (_, _, _) => false)
+    guard_roles(before, after, edit tx)
+    prove_and_guard(edit tx, history_rules(before, after))
+    prove_and_guard(edit tx, review_rules(before, after))
+    prove_and_guard(edit tx, date_rules(before, after, today))
+    prove_and_guard(edit tx, notice_rules(before, after, today))
+    keep_notices_in_step(before, after, edit tx)
+    guard_quotas(after, edit tx)
 
-    // Who may change each table. A proof can't tell that `tx.role` is the route's caller's.
-    tx.guard_rule("only a manager publishes", is_manager or same_sheets)
-    tx.guard_rule("only a manager issues or revokes a key", is_manager or same_keys)
-    tx.guard_rule("only a manager sets a customer's terms", is_manager or same_terms)
-    tx.guard_rule("only staff change a draft", tx.role >= access.analyst_role or same_drafts)
-
-    // What someone has read can't be replaced behind their back.
-    sheets_are_fixed = after.publications.all_old_rows(before.publications, _ => false)
-    kept_sheets = tx.keeps_rule("a published sheet never changes", sheets_are_fixed)
-    proved require kept_sheets
-
-    notices_are_fixed = after.notices.all_old_rows(before.notices, _ => false)
-    kept_notices = tx.keeps_rule("a notice never changes", notices_are_fixed)
-    proved require kept_notices
-
-    kept_customers = tx.keeps_rule("a customer is never removed", customers_stay(before, after))
-    proved require kept_customers
-
-    kept_revision =
-      tx.keeps_rule("an edit gives a draft a new revision", revision_moves(before, after))
-    proved require kept_revision
-
-    // A review compares one revision of a draft with its base, so that's the step to take.
-    kept_review = tx.keeps_rule(
-      "what's published is the revision that was reviewed",
-      is_as_reviewed(before, after),
-    )
-    proved require kept_review
-
-    kept_turn = tx.keeps_rule(
-      "a sheet comes next after the one that its draft began from",
-      follows_base(before, after),
-    )
-    proved require kept_turn
-
-    kept_base = tx.keeps_rule(
-      "a draft begins as the latest sheet, and keeps that base",
-      base_is_true(before, after),
-    )
-    proved require kept_base
-
-    // A sheet that's dated before an earlier change would rewrite past prices.
-    kept_day = tx.keeps_rule(
-      "the latest day of any change is recorded",
-      after.latest_day == max(before.latest_day, today),
-    )
-    proved require kept_day
-
-    kept_order = tx.keeps_rule(
-      "sheets, terms and notices are saved in date order",
-      before.latest_day <= today or (same_sheets and same_terms and same_notices),
-    )
-    proved require kept_order
-
-    kept_date =
-      tx.keeps_rule("a new sheet or notice has today's date", has_date(before, after, today))
-    proved require kept_date
-
-    // Each customer's notice period.
-    kept_period = tx.keeps_rule(
-      "a notice gives the customer's whole notice period",
-      gives_full_notice(before, after, today),
-    )
-    proved require kept_period
-
-    kept_named = tx.keeps_rule(
-      "a notice waits for its sheet's named date",
-      waits_for_named_date(before, after),
-    )
-    proved require kept_named
-
-    kept_promise = tx.keeps_rule(
-      "new terms never bring an increase forward",
-      terms_keep_promise(before, after, today),
-    )
-    proved require kept_promise
-
-    kept_latest =
-      tx.keeps_rule("a new notice is of the latest sheet", notices_are_of_latest(before, after))
-    proved require kept_latest
-
-    // These two depend on the rows that were saved earlier.
-    in_order = notices_are_in_order(before, after)
-    tx.guard_rule("a customer's notice periods begin and end in order", in_order)
-    are_told = all_are_told(before, after)
-    tx.guard_rule("every customer has notice of the latest sheet", are_told)
-
+    // These are what make the promises in billing.stet true of every route.
     if not tx.skips_proof {
       proved require if before.is_valid() { after.is_valid() }
-      proved require if before.is_valid() { in_order }
-      proved require if before.is_valid() { are_told }
       proved require every since: Day {
         if before.is_valid() and since <= today { billing.follows(before, after, since) }
       }
     }
-
-    guard_quotas(after, edit tx)
   }
-}
-
-// Otherwise, adding them again would be a way round their notice period.
-fn customers_stay(before: State, after: State) -> Bool {
-  after.customers.all_changes(before.customers, (_, _, terms) => terms is not none)
-}
-
-fn revision_moves(before: State, after: State) -> Bool {
-  after.drafts.all_changes(before.drafts, (_, old_draft, new_draft) => {
-    match (old_draft, new_draft) {
-      (some(was), some(now)) => now.revision > was.revision
-      else => true
-    }
-  })
-}
-
-fn is_as_reviewed(before: State, after: State) -> Bool {
-  after.publications.all_changes(before.publications, (_, _, new_publication) => {
-    new_publication is some(publication)
-      and publication.approved is some(approved)
-      and before.drafts.get(approved.draft_id) is some(draft)
-      and draft.revision == approved.revision
-      and draft.sheet == publication.sheet
-  })
-}
-
-fn follows_base(before: State, after: State) -> Bool {
-  latest = before.latest_version()
-  after.publications.all_changes(before.publications, (version, _, new_publication) => {
-    version == latest + 1
-      and new_publication?.approved is some(approved)
-      and before.drafts.get(approved.draft_id)?.base_version == latest
-  })
-}
-
-fn base_is_true(before: State, after: State) -> Bool {
-  latest = before.latest_version()
-  after.drafts.all_changes(before.drafts, (_, old_draft, new_draft) => {
-    match (old_draft, new_draft) {
-      (none, some(now)) => now.base_version == latest and now.sheet == before.sheet(latest)
-      (some(was), some(now)) => now.base_version == was.base_version
-      (_, none) => true
-    }
-  })
-}
-
-fn has_date(before: State, after: State, today: Day) -> Bool {
-  after.publications.all_new_values(before.publications, it => it.published_on, day => day == today)
-    and after.notices.all_new_values(before.notices, it => it.issued_on, day => day == today)
-}
-
-fn gives_full_notice(before: State, after: State, today: Day) -> Bool {
-  after.notices.all_changes(before.notices, ((name, _), _, new_notice) => {
-    new_notice is some(notice)
-      and after.customers.get(name) is some(terms)
-      and notice.increases_on - today > terms.notice_days
-      and notice.increases_on >= terms.no_increase_before
-  })
-}
-
-// A customer's terms have to record the date too, or a later sheet could bring it forward.
-fn waits_for_named_date(before: State, after: State) -> Bool {
-  after.notices.all_changes(before.notices, ((name, version), _, new_notice) => {
-    named = after.publications.get(version)?.increases_on else return true
-    not before.customers.has(name)
-      or (new_notice is some(notice)
-        and notice.increases_on >= named
-        and after.customers.get(name) is some(terms)
-        and terms.no_increase_before >= named)
-  })
-}
-
-fn terms_keep_promise(before: State, after: State, today: Day) -> Bool {
-  after.customers.all_changes(before.customers, (_, old_terms, new_terms) => {
-    match (old_terms, new_terms) {
-      (some(was), some(now)) => now.notice(today).increases_on >= was.notice(today).increases_on
-      else => true
-    }
-  })
-}
-
-fn notices_are_in_order(before: State, after: State) -> Bool {
-  after.notices.all_changes(before.notices, ((name, version), _, new_notice) => {
-    match (after.notices.get((name, version - 1)), new_notice) {
-      (some(earlier), some(notice)) =>
-        earlier.issued_on <= notice.issued_on and earlier.increases_on <= notice.increases_on
-      else => true
-    }
-  })
-}
-
-fn all_are_told(before: State, after: State) -> Bool {
-  State { customers, notices, .. } = after
-  latest = after.latest_version()
-  if latest == before.latest_version() {
-    latest == 0
-      or customers.all_changes(before.customers, (name, _, _) => notices.has((name, latest)))
-  } else {
-    customers.all().keys().all(name => notices.has((name, latest)))
-  }
-}
-
-fn notices_are_of_latest(before: State, after: State) -> Bool {
-  latest = after.latest_version()
-  after.notices.all_changes(
-    before.notices,
-    ((_, version), _, _) => version == latest and latest > 0,
-  )
-}
-
-fn guard_quotas(state: State, edit tx: Tx) {
-  few_drafts = state.drafts.size() <= 100
-  tx.guard_rule("the quota of drafts", few_drafts, message: "There are 100 drafts already.")
-
-  // Publishing writes a row for each customer, all in one change.
-  few_customers = state.customers.size() <= 10_000
-  tx.guard_rule(
-    "the quota of customers",
-    few_customers,
-    message: "There are 10,000 customers already.",
-  )
 }
