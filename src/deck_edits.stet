@@ -5,7 +5,7 @@
 import ./decks { row_on }
 import ./edits { Edits }
 import ./schedule_limits { Limits }
-import ./sheets { Digits, price, Rate }
+import ./sheets { Digits, Rate }
 import ./staging { billed, billed_with, Day, Offer }
 import ./tree { nearest_shorter, Tree }
 

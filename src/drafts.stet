@@ -12,6 +12,7 @@ import ./sheets { Sheet }
 import ./state { Draft, Title }
 import ./turns
 import ./wire { EditsBody, SheetBody }
+import ./route_limits
 
 const max_prefixes = 250_000
 
@@ -19,7 +20,7 @@ pub fn add_routes(edit router: http.Router<Text>) {
   router.read("GET /drafts", list)
   router.read("GET /drafts/:id", show)
   router.write("DELETE /drafts/:id", discard)
-  router.with(wire.whole_sheets, group => {
+  router.with(route_limits.whole_sheets, group => {
     group.write("POST /drafts", create)
     group.read("GET /drafts/:id/rates", show_rates)
     group.write("PUT /drafts/:id/rates", replace_rates)

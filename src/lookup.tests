@@ -1,4 +1,4 @@
-import server/scenarios { day, move_clock, TestClient }
+import server/scenarios { day, move_clock }
 import ./scenes {
   edited_draft, manager, new_customer, new_draft, publish, publish_edits, rate, set, uk_rates,
   with_server,

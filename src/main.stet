@@ -15,7 +15,7 @@ import ./midnight
 import ./notices
 import ./parameters
 import ./previews
-import ./privacy
+import ./privacy  // Nothing calls it, but this makes its proofs part of the program.
 import ./publishing
 import ./review
 import ./state { database }

@@ -4,9 +4,9 @@
 import error
 import tasks
 import time { Date }
+import ./route_limits { max_wait_at_midnight }
 import ./staging { Day }
 
-const max_wait = 25s  // This is less than any route's time limit.
 const change_ended = tasks.Notify.new()
 
 pub locked port Saving = ChangesUnderWay
@@ -42,7 +42,7 @@ pub fn begin_change() -> UnderWay {
 // yet will read the clock later than this did.
 pub fn settled_today() -> Date {
   var today = time.date(Clock.now())
-  is_settled = change_ended.wait_until(max_wait, () => {
+  is_settled = change_ended.wait_until(max_wait_at_midnight, () => {
     today = time.date(Clock.now())
     not Saving.has_any_before(today.day_number())
   })

@@ -15,10 +15,11 @@ import ./staging { Day, Notice }
 import ./state { State }
 import ./turns
 import ./wire { ChangeView, EditsBody, SheetBody }
+import ./route_limits
 
 pub fn add_routes(edit router: http.Router<Text>) {
   router.read("GET /customers/:customer/notices", list)
-  router.with(wire.whole_sheets, group => {
+  router.with(route_limits.whole_sheets, group => {
     group.read("GET /customers/:customer/notices/:version", show)
     group.read("GET /customers/:customer/notices/:version/sheet", show_sheet)
   })

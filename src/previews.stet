@@ -14,10 +14,10 @@ import ./staging { Day, Offer }
 import ./state { State }
 import ./switches { Period, Schedule }
 import ./turns
-import ./wire
+import ./route_limits
 
 pub fn add_routes(edit router: http.Router<Text>) {
-  router.with(wire.whole_sheets, group => group.read("GET /drafts/:id/preview", show))
+  router.with(route_limits.whole_sheets, group => group.read("GET /drafts/:id/preview", show))
 }
 
 type Named = Text where not it.is_empty(), "is needed"

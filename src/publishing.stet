@@ -15,12 +15,13 @@ import ./staging { Day }
 import ./state { Approved, Draft, Publication, State }
 import ./turns
 import ./wire { SheetBody }
+import ./route_limits
 
 const max_days_ahead = 120
 
 pub fn add_routes(edit router: http.Router<Text>) {
   router.read("GET /sheets", list)
-  router.with(wire.whole_sheets, group => {
+  router.with(route_limits.whole_sheets, group => {
     group.write("POST /drafts/:id/publish", publish_draft)
     group.read("GET /sheets/:version", show_rates)
   })

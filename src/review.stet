@@ -6,14 +6,14 @@ import server/verbs { Verbs }
 import ./access { Analyst }
 import ./billing { sheet_at }
 import ./parameters { NoQuery }
-import ./ranges
 import ./sheets { Digits }
-import ./state { database, State }
+import ./state { State }
 import ./turns
 import ./wire { ChangeView, EditsBody }
+import ./route_limits
 
 pub fn add_routes(edit router: http.Router<Text>) {
-  router.with(wire.whole_sheets, group => group.read("GET /drafts/:id/review", review))
+  router.with(route_limits.whole_sheets, group => group.read("GET /drafts/:id/review", review))
 }
 
 // These count ranges, apart from the last. The hidden increases are among the increases.

@@ -19,11 +19,12 @@ import ./staging { Day, Offer }
 import ./state { State }
 import ./turns
 import ./wire { SheetBody }
+import ./route_limits
 
 const last_date = Date { year: 9999, month: 12, day: 31 }
 
 pub fn add_routes(edit router: http.Router<Text>) {
-  router.with(wire.whole_sheets, group => {
+  router.with(route_limits.whole_sheets, group => {
     group.read("GET /customers/:customer/deck", show_deck)
     group.read("GET /customers/:customer/schedule", show_schedule)
   })

@@ -5,15 +5,13 @@ import time { Date }
 import server/http { Request }
 import server/slots
 import ./records
+import ./route_limits { max_wait_for_turn }
 import ./state { State }
 
 const max_at_once = 4
 
-// This is less than the time limit in `wire.whole_sheets`, to leave time for the work.
-const max_wait = 100s
-
 fn in_turn<T>(work: fn() -> T fails error.Error) -> T {
-  slots.run_when_free("whole sheets", () => max_at_once, max_wait, work)
+  slots.run_when_free("whole sheets", () => max_at_once, max_wait_for_turn, work)
     else fail error.unavailable("too many large replies are waiting", code: "busy")
 }
 

@@ -1,18 +1,9 @@
 // How prefixes, sheets, edits and price changes are written in requests and replies.
 import error
 import json { Json }
-import server/http
 import ./edits { Edits }
 import ./ranges { Cause, Kind, PriceChange }
 import ./sheets { Digits, price, Rate, Sheet }
-
-// The limits for a route that reads, sends or compares whole sheets.
-pub const whole_sheets = http.Options {
-  max_body: 32 << 20,
-  cpu: 10s,
-  memory: 1 << 30,
-  time_limit: 2m,
-}
 
 // A prefix or a number is sent as a string, since it's a name and not an amount.
 pub type DigitsText = Text
