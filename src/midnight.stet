@@ -12,15 +12,17 @@ const change_ended = tasks.Notify.new()
 pub locked port Saving = ChangesUnderWay
 
 // The day on which each change began, by its ticket.
-pub port type ChangesUnderWay { began_on: Map<tasks.Notify, Day> = Map() }
+pub port type ChangesUnderWay { began_on: Map<Int, Day> = Map(), last_ticket: Int = 0 }
 
 pub fn ChangesUnderWay.new() -> ChangesUnderWay { ChangesUnderWay {} }
 
-internal fn ChangesUnderWay.begin(edit self, ticket: tasks.Notify, today: Day) {
-  @began_on[ticket] = today
+internal fn ChangesUnderWay.begin(edit self, today: Day) -> Int {
+  @last_ticket += 1
+  @began_on[@last_ticket] = today
+  @last_ticket
 }
 
-internal fn ChangesUnderWay.end(edit self, ticket: tasks.Notify) {
+internal fn ChangesUnderWay.end(edit self, ticket: Int) {
   _ = @began_on.swap_remove(ticket)
   change_ended.wake_all()
 }
@@ -30,12 +32,12 @@ internal fn ChangesUnderWay.has_any_before(self, today: Day) -> Bool {
 }
 
 // Hold one from before a change reads the clock until it's saved or refused.
-pub unique type UnderWay { ticket: tasks.Notify } cleanup Saving.end(ticket)
+pub unique type UnderWay { ticket: Int } cleanup Saving.end(ticket)
 
 pub fn begin_change() -> UnderWay {
-  change = UnderWay { ticket: tasks.Notify.new() }
-  Saving.begin(change.ticket, staging.day_of(Clock.now()))
-  change
+  // Put nothing between getting the ticket and wrapping it, or a request that's stopped there would
+  // leave its change under way for good.
+  UnderWay { ticket: Saving.begin(staging.day_of(Clock.now())) }
 }
 
 // Returns the date, once nothing more can be saved with an earlier one. A change that hasn't begun
