@@ -1,15 +1,12 @@
 // A prefix above all the others rises on many days, so each step has one edit and a whole deck of
 // exceptions. The dates go by the real clock, so don't run this across UTC midnight.
 import json
-import time
 import web
 import ../test/built {
-  add_customer, draft_if_room, edited_draft, expect_status, first_prefix, get_large,
-  get_unless_too_large, max_prefixes, one_above_the_rest, publish_sheet, publish_with_date, Rate,
-  restart, rows, Schedule, send, set, Step, with_server,
+  add_customer, draft_if_room, draft_of, edited_draft, expect_status, first_prefix, get_large,
+  get_unless_too_large, in_days, max_prefixes, one_above_the_rest, publish, Rate, restart, rows,
+  Schedule, send, set, Step, with_server,
 }
-
-fn in_days(days: Int) -> time.Date { time.date(Clock.now() + 24h * days) }
 
 fn whole(rate: Int) -> Rate { Rate.units(rate * 1_000_000) }
 
@@ -44,9 +41,9 @@ fn check_rises(api: web.Client, days: Int) {
 fn raise_one_prefix_daily() {
   with_server("4G", (api, _) => {
     add_customer(api, "acme", 0)
-    publish_sheet(api, one_above_the_rest(1))
+    publish(api, draft_of(api, one_above_the_rest(1)))
     for n in 1..=120 {
-      publish_with_date(api, edited_draft(api, set(rows(1, 1, whole(n + 1)))), in_days(n))
+      publish(api, edited_draft(api, set(rows(1, 1, whole(n + 1)))), in_days(n))
       if n == 90 or n == 120 { check_rises(api, n) }
     }
   })
@@ -71,10 +68,13 @@ fn ask_for_days(api: web.Client, draft: Str, days: Int) {
 fn ask_for_every_length() {
   with_server("2G", (api, server) => {
     add_customer(api, "acme", 0)
-    publish_sheet(api, rows(44, 1, 1) + rows(first_prefix, max_prefixes - 1, 999_999.999998))
+    publish(
+      api,
+      draft_of(api, rows(44, 1, 1) + rows(first_prefix, max_prefixes - 1, 999_999.999998)),
+    )
     for n in 1..=60 {
       edits = set(rows(44, 1, whole(n + 1)) + rows(first_prefix + n * 4_000, 4_000, 999_999.999999))
-      publish_with_date(api, edited_draft(api, edits), in_days(n))
+      publish(api, edited_draft(api, edits), in_days(n))
     }
 
     draft = edited_draft(api, set(rows(44, 1, 500)))

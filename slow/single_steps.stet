@@ -3,9 +3,8 @@
 import time
 import web
 import ../test/built {
-  add_customer, draft_if_room, edited_draft, expect_status, first_prefix, get_unless_too_large,
-  max_prefixes, new_draft, publish_sheet, publish_with_date, Rate, rows, set, Sheet, upload,
-  with_server,
+  add_customer, draft_if_room, draft_of, edited_draft, expect_status, first_prefix,
+  get_unless_too_large, in_days, max_prefixes, publish, Rate, rows, set, with_server,
 }
 
 fn ask_when_full(api: web.Client, date: time.Date) {
@@ -28,21 +27,16 @@ fn main() {
   with_server("2G", (api, _) => {
     // There can only be 100 drafts, which is too few to fill it.
     for rate in 1..=10 {
-      publish_sheet(api, rows(first_prefix, max_prefixes, Rate.units(rate)))
+      publish(api, draft_of(api, rows(first_prefix, max_prefixes, Rate.units(rate))))
     }
 
     add_customer(api, "acme", 7)
-    date = time.date(Clock.now() + 24h * 24)
+    date = in_days(24)
 
     // Each sheet's rows fall back to a dearer 44, so every edit has a change with two long rates.
     for n in 0..20 {
       cheap = rows(first_prefix + max_prefixes * n, max_prefixes - 1, 999_999.999998)
-      draft = new_draft(api)
-      if upload(api, draft, Sheet { rates: rows(44, 1, 999_999.999999) + cheap }) != 200 {
-        panic("a sheet was refused")
-      }
-
-      publish_with_date(api, draft, date)
+      publish(api, draft_of(api, rows(44, 1, 999_999.999999) + cheap), date)
       if n is 1..=6 | 19 { ask_when_full(api, date) }
     }
   })

@@ -4,9 +4,9 @@ import json
 import tasks
 import web
 import ./built {
-  add_customer, draft_if_room, Edits, expect_status, first_prefix, Key, max_prefixes, new_draft,
-  post_if_room, publish_edits, publish_if_room, publish_sheet, Rate, restart, rows, send, set,
-  Sheet, upload, with_server,
+  add_customer, draft_if_room, draft_of, edited_draft, Edits, expect_status, fill_with_sheets,
+  first_prefix, issue_key, max_prefixes, new_draft, post_if_room, publish, Rate, restart, rows,
+  send, set, upload, with_server,
 }
 
 // A map takes the most memory for each row when it has just over a power of two of them.
@@ -14,12 +14,7 @@ type Filler = sheets(prefixes: Int) | drafts | notices | keys
 
 fn shrink_sheet(api: web.Client, from: Int, to: Int) {
   dropped = rows(first_prefix * 2 + to, from - to, 0).map(row => row.prefix)
-  publish_edits(api, Edits { set: rows(first_prefix * 2, 1, 0), remove: dropped })
-}
-
-fn publish_until_full(api: web.Client) {
-  var count = 1
-  while publish_if_room(api, set(rows(first_prefix * 2, 1, Rate.units(count)))) { count += 1 }
+  publish(api, edited_draft(api, Edits { set: rows(first_prefix * 2, 1, 0), remove: dropped }))
 }
 
 fn fill(api: web.Client, filler: Filler, latest_size: Int) {
@@ -27,13 +22,13 @@ fn fill(api: web.Client, filler: Filler, latest_size: Int) {
   match filler {
     :sheets(prefixes) => {
       shrink_sheet(api, latest_size, prefixes)
-      publish_until_full(api)
+      _ = fill_with_sheets(api, first_prefix * 2)
     }
     :drafts => tasks.each_index(8, _ => while draft_if_room(api) is not none {})
     :notices => {
       shrink_sheet(api, latest_size, 1)
       tasks.each_index(1_000, max_tasks: 16, i => add_customer(api, "{longest_name}{i}", 7))
-      publish_until_full(api)
+      _ = fill_with_sheets(api, first_prefix * 2)
     }
     :keys => {
       wanted = json.object().put("role", "analyst").put("name", longest_name).finish()
@@ -46,8 +41,8 @@ fn fill(api: web.Client, filler: Filler, latest_size: Int) {
 fn check(memory: Setting, prefixes: Int, filler: Filler) {
   with_server(memory, (api, server) => {
     add_customer(api, "acme", 7)
-    publish_sheet(api, rows(first_prefix, prefixes, 999_999.999998))
-    publish_sheet(api, rows(first_prefix * 2, prefixes, 999_999.999999))
+    publish(api, draft_of(api, rows(first_prefix, prefixes, 999_999.999998)))
+    publish(api, draft_of(api, rows(first_prefix * 2, prefixes, 999_999.999999)))
     fill(api, filler, prefixes)
     for is_restarted in [false, true] {
       if is_restarted { restart(edit server, memory) }
@@ -61,11 +56,11 @@ fn check(memory: Setting, prefixes: Int, filler: Filler) {
 fn open_data_that_is_over_the_limit() {
   with_server("1G", (api, server) => {
     add_customer(api, "acme", 7)
-    key = api.post_json<Key>("/keys", `{"role":"customer","name":"acme"}`).id
+    key = issue_key(api, "acme").id
     empty = new_draft(api)
-    publish_sheet(api, rows(first_prefix, max_prefixes, 1))
+    publish(api, draft_of(api, rows(first_prefix, max_prefixes, 1)))
     for rate in 2..=9 {
-      publish_edits(api, set(rows(first_prefix, 1, Rate.units(rate))))
+      publish(api, edited_draft(api, set(rows(first_prefix, 1, Rate.units(rate)))))
     }
 
     draft = new_draft(api)
@@ -79,7 +74,7 @@ fn open_data_that_is_over_the_limit() {
     }
 
     expect_status(api, "GET", "/sheets/10", 404)
-    if upload(api, empty, Sheet { rates: rows(1, 2, 1) }) != 507 { panic("a draft grew") }
+    if upload(api, empty, rows(1, 2, 1)) != 507 { panic("a draft grew") }
     expect_status(api, "DELETE", "/drafts/{draft}", 204)
     expect_status(api, "DELETE", "/keys/{key}", 204)
   })

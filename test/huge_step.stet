@@ -4,12 +4,12 @@ import json
 import time
 import web
 import ./built {
-  add_customer, get_large, get_unless_too_large, max_prefixes, new_draft, publish_with_date, rows,
-  Schedule, Sheet, upload, with_server,
+  add_customer, draft_of, get_large, get_unless_too_large, in_days, max_prefixes, publish, Row,
+  rows, Schedule, Sheet, with_server,
 }
 
-fn nth_sheet(n: Int) -> Sheet {
-  Sheet { rates: rows(100_000_000_000_000 + max_prefixes * n, max_prefixes, 0.01) }
+fn nth_sheet(n: Int) -> List<Row> {
+  rows(100_000_000_000_000 + max_prefixes * n, max_prefixes, 0.01)
 }
 
 // Returns whether the step was given. If it isn't, the refusal has to say what to do instead.
@@ -34,18 +34,16 @@ fn is_step_given(api: web.Client, date: time.Date, removed: Int) -> Bool {
 fn main() {
   with_server("2G", (api, _) => {
     add_customer(api, "acme", 7)
-    date = time.date(Clock.now() + 24h * 24)
+    date = in_days(24)
     for n in 0..=9 {
-      draft = new_draft(api)
-      if upload(api, draft, nth_sheet(n)) != 200 { panic("a sheet was refused") }
-      publish_with_date(api, draft, date)
+      publish(api, draft_of(api, nth_sheet(n)), date)
       if n == 2 and not is_step_given(api, date, 500_000) {
         panic("a step of 500,000 rows was refused")
       }
     }
 
     _ = is_step_given(api, date, 2_250_000)
-    if get_large<Sheet>(api, "/customers/acme/deck?date={date}") != nth_sheet(9) {
+    if get_large<Sheet>(api, "/customers/acme/deck?date={date}").rates != nth_sheet(9) {
       panic("that day's deck is wrong")
     }
   })
