@@ -19,16 +19,13 @@
 
 ## Other rules
 ### Sheets and drafts
-- All customers share one series of sheets, and only their notice periods differ.
-- A prefix or a number is 1 to 15 digits in international form, with no "+" and no leading 0. A rate is the price of a minute, from 0 to 1,000,000, in the operator's one currency. One with more than 6 decimal places is refused, and not rounded.
+- All customers share one series of sheets, in the operator's one currency. Only their notice periods differ.
 - A prefix is redundant if the nearest shorter one has the same rate, and a sheet keeps it until an analyst prunes the draft. A number may be as short as its prefix, so 44 still has a range of its own, and isn't redundant, when 440 to 449 are all listed.
-- A request that gives a prefix twice, or removes one that the draft doesn't list, is refused as a whole.
 - Any analyst may edit any draft, and a manager may publish their own. Publishing removes the draft.
-- A draft with no edits can't be published. Nor can one that was begun before the latest sheet, since it would undo that sheet. To carry it over, send its review's `edits` to a new draft.
 
 ### When prices change
-- A notice period is 0 to 3,650 days in UTC, and the day of publication doesn't count. With 7 days' notice, a sheet published at any time on March 1 raises prices on March 9. With 0 days, it raises them on March 2.
-- When a notice period is changed, notices that were already issued keep their dates. A longer period applies to the next sheet. After a change to a shorter one, no later sheet's increase comes until the old period has passed, counted from the day of the change. So a period that's entered too long can't be taken back at once.
+- A notice period is counted in UTC days, and the day of publication doesn't count. With 7 days' notice, a sheet published at any time on March 1 raises prices on March 9. With 0 days, it raises them on March 2.
+- When a notice period is changed, notices that were already issued keep their dates. A period that's entered too long can't be taken back at once.
 - A named date can't be taken back, and a change of notice period doesn't lift it. It holds back later sheets' increases even if its own sheet has none, but it doesn't put off an increase that an earlier notice announced. The manager isn't warned or refused if a customer's notice period outlasts it.
 - A decrease covers the whole UTC day on which it's published. Undoing one is an increase, even if it was mistyped that same day.
 - Leaving a number with no rate waits for the notice period, as an increase does. If the number is priced again by the day that the withdrawal is due, the withdrawal is called off, and a higher rate waits for its own notice period. A number's first rate applies at once, and so does any rate once the customer has gone a whole day with none.
@@ -39,7 +36,6 @@
 - So both call a withdrawn number that's priced again a `new_destination`, dated that day. Neither flags it as a hidden increase, even for a customer who's still on the old rate.
 
 ### Customers
-- A name is 1 to 64 lower-case letters, digits, hyphens or underscores.
 - A new customer starts on the latest sheet at once, even if others are still in its notice period, and has no rates for earlier days. Their first notice starts from the empty sheet, which is version 0.
 - A customer can't be removed, so their past rates can always be looked up. Revoking their keys ends their access.
 
@@ -49,11 +45,6 @@
 - An `until` before today gets 400 if `since` is left out. So does a parameter of a deck, a schedule or a preview that's sent empty.
 - A list whose `from` can't be read as a cursor starts at its first page.
 - A named date that's out of range gets 400 before the draft is looked at, so before a 404 or a 409.
+- A full server's 507 comes after the route's own refusals.
 - A preview is only sent as JSON, so any other `format` gets 400. Its refusals come in the order 403, 400, 404, `stale_draft`, `no_edits`, `clock_behind`, `schedule_too_large`.
-- A schedule's edited rows are those that it sets and those that it removes.
 - For a deck, a schedule or a preview that has waited for its turn, "today" is the day on which the turn comes.
-
-### The server
-- While the server's date is earlier than that of any saved change, even a draft, publishing and changes to customers are refused with `clock_behind`. Nothing overrides this, since the server can't tell a clock that ran ahead from one that's set back.
-- A full server also refuses a new customer or key, and refuses to publish if there's no room for the notices. That 507 comes after the route's own refusals.
-- Publishing the largest sheet daily would take about 4 GB more each year, and so 6 GB more of `STET_MEMORY`.
