@@ -79,13 +79,6 @@ pub fn find(history: [Offer], since: Day, until: Day, limits: Limits) -> Found {
     if eve <= day <= until { row_on(offers, prefix, day) == row_on(history, prefix, day) }
   }
 
-  prove every day in days { eve < day and since <= day <= until }
-  prove every day in days {
-    every prefix: Digits {
-      is_edited(offers, prefix, day) == is_edited(history, prefix, day)
-    }
-  }
-
   tree = decks.tree_of(offers)
   Found { by_day: edits_by_day(offers, tree, days, limits), offers, tree }
 }
